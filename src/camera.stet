@@ -1,0 +1,106 @@
+// A camera's honeycomb of pixels: where they are, and which of them touch.
+
+// x and y are the pixel's center on the sky, in degrees from where the telescopes point.
+pub data Pixel { x: F64, y: F64, is_broken: Bool = false }
+
+// A case that holds a number holds the index of the pixel that's at fault.
+pub type BadGeometry = no_pixels | bad_spacing | bad_position(Size) | off_the_honeycomb(Size)
+
+BadGeometry is Shown {
+  fn text(self) -> Text {
+    match self {
+      :no_pixels => "the camera has no pixels"
+      :bad_spacing => "the spacing has to be above 0 and at most {max_offset} degrees"
+      :bad_position(pixel) => "pixel {pixel} isn't within {max_offset} degrees of the pointing"
+      :off_the_honeycomb(pixel) => "pixel {pixel} isn't on a honeycomb of that spacing"
+    }
+  }
+}
+
+// A camera only sees what's in front of it.
+pub const max_offset = 90.0
+
+// In a perfect honeycomb, a pixel's six neighbors are 1 spacing away, and the next ring is 1.73
+// away. These bounds leave room for the gaps between a real camera's modules. They refuse a square
+// grid, whose pixels would all be taken for its edge.
+const nearest_neighbor = 0.8
+const farthest_neighbor = 1.2
+const nearest_second_ring = 1.5
+const hexagon_sides = 6
+
+// A camera never changes, so several threads may use it at once.
+pub type Camera {
+  pub readonly pixels: List<Pixel>,
+  pub readonly spacing: F64,
+  pub readonly neighbors: List<List<Size>>,
+}
+  claim @pixels.size > 0 and @neighbors.size == @pixels.size
+  claim every around in @neighbors {
+    every other in around { other < @pixels.size }
+  }
+  claim every pixel in 0..@pixels.size {
+    every other in 0..@pixels.size {
+      @neighbors[pixel].has(other) == are_beside(@pixels, @spacing, pixel, other)
+    }
+  }
+
+// Two different pixels are beside each other if their centers are at most 1.2 spacings apart.
+pub spec fn are_beside(pixels: [Pixel], spacing: F64, a: Int, b: Int) -> Bool {
+  if a == b or not 0 <= a < pixels.size or not 0 <= b < pixels.size { return false }
+  dx = pixels[a].x - pixels[b].x
+  dy = pixels[a].y - pixels[b].y
+  dx * dx + dy * dy <= (1.2 * spacing) * (1.2 * spacing)
+}
+
+// Builds a camera from its pixels, in the order that its images list them. `spacing` is the
+// distance between the centers of two neighbors, in degrees.
+export fn Camera.new(pixels: [Pixel], spacing: F64) -> Camera fails BadGeometry {
+  claim if succeeds {
+    identical(result.pixels, pixels) and identical(result.spacing, spacing)
+  }
+
+  if pixels.is_empty() { fail :no_pixels }
+  if not 0.0 < spacing <= max_offset { fail :bad_spacing }
+  if pixels.find_where(pixel => not is_in_view(pixel)) is some(at) { fail :bad_position(at) }
+
+  var neighbors = List<List<Size>>()
+  for pixel in 0..pixels.size { neighbors.push(find_neighbors(pixels, spacing, pixel)) }
+  Camera { pixels, spacing, neighbors }
+}
+
+// Returns how many charges each of this camera's images has.
+export fn Camera.pixel_count(self) -> Size { @pixels.size }
+
+fn is_in_view(pixel: Pixel) -> Bool { pixel.x.abs() <= max_offset and pixel.y.abs() <= max_offset }
+
+fn find_neighbors(pixels: [Pixel], spacing: F64, pixel: Size) -> List<Size> fails BadGeometry {
+  require pixel < pixels.size
+  claim if succeeds {
+    every other in result { other < pixels.size }
+  }
+
+  claim if succeeds {
+    every other in 0..pixels.size {
+      result.has(other) == are_beside(pixels, spacing, pixel, other)
+    }
+  }
+
+  var found = List<Size>()
+  for other in 0..pixels.size {
+    if other == pixel { continue }
+
+    apart = squared(pixels[pixel].x - pixels[other].x) + squared(pixels[pixel].y - pixels[other].y)
+    if apart <= squared(farthest_neighbor * spacing) {
+      if apart <= squared(nearest_neighbor * spacing) { fail :off_the_honeycomb(pixel) }
+      found.push(other)
+    } else if apart < squared(nearest_second_ring * spacing) {
+      fail :off_the_honeycomb(pixel)
+    }
+  }
+
+  // A pixel with no neighbor usually means that the spacing is in another unit than the positions.
+  if not 1 <= found.size <= hexagon_sides { fail :off_the_honeycomb(pixel) }
+  found
+}
+
+fn squared(x: F64) -> F64 { x * x }

@@ -1,0 +1,41 @@
+// Cameras for tests. They're laid out on a grid of whole numbers, so that a test can tell which
+// pixels touch without measuring a distance.
+
+import ./camera { Camera, Pixel }
+
+pub const spacing = 0.16
+
+// A place on the honeycomb. `q` counts along a row, and each row `r` starts half a pixel further
+// right than the one below it.
+pub data Cell { q: Int, r: Int }
+
+pub fn cell(q: Int, r: Int) -> Cell { Cell { q, r } }
+
+// Returns how many steps it takes to walk from one cell to the other.
+pub fn steps(a: Cell, b: Cell) -> Int {
+  ((a.q - b.q).abs() + (a.r - b.r).abs() + (a.q + a.r - b.q - b.r).abs()) / 2
+}
+
+// Returns the cells of a hexagon: one in the middle, and `rings` rings around it.
+pub fn cells(rings: Int) -> List<Cell> {
+  var all = List<Cell>()
+  for r in -rings..=rings {
+    for q in -rings..=rings {
+      if steps(cell(q, r), cell(0, 0)) <= rings { all.push(cell(q, r)) }
+    }
+  }
+
+  all
+}
+
+pub fn pixels(rings: Int, broken: [Cell] = []) -> List<Pixel> {
+  cells(rings).map(at => Pixel {
+    x: spacing * (F64(at.q) + F64(at.r) / 2.0),
+    y: spacing * F64(at.r) * 0.75.sqrt(),
+    is_broken: broken.has(at),
+  })
+}
+
+pub fn hexagon(rings: Int, broken: [Cell] = []) -> Camera {
+  Camera.new(pixels(rings, broken), spacing)
+}
