@@ -1,0 +1,54 @@
+// The library in C++20's terms: spans go in, vectors come out, and a refusal is an exception.
+// showers.h, which the build writes, documents each field and function.
+#pragma once
+
+#include <span>
+#include <stdexcept>
+#include <string>
+
+// Without this the library's types are hidden, and GCC warns about every class that holds one.
+#define STET_HIDES_NOTHING
+#include "showers.h"
+
+namespace showers {
+
+using Pixel = showers_Pixel;
+
+// Thrown when the library refuses its input. Nothing has been changed.
+struct Refused : std::invalid_argument {
+  using std::invalid_argument::invalid_argument;
+};
+
+namespace detail {
+
+// Frees the library's message, and throws a copy of it.
+[[noreturn]] inline void refuse(showers_Text message) {
+  std::string text(message.data, message.size);
+  showers_drop_Text(&message);
+  throw Refused(text);
+}
+
+}  // namespace detail
+
+// One telescope's camera. Several threads may use it at once.
+class Camera {
+ public:
+  Camera(std::span<const Pixel> pixels, double spacing) {
+    auto made = showers_Camera_new({pixels.data(), pixels.size()}, spacing);
+    if (made.kind == showers_CameraOrBadGeometry_failed) {
+      detail::refuse(showers_describe_geometry(&made.failed));
+    }
+    handle_ = made.ok;
+  }
+
+  Camera(const Camera &) = delete;
+  Camera &operator=(const Camera &) = delete;
+  ~Camera() { showers_drop_Camera(&handle_); }
+
+  size_t pixel_count() const { return showers_Camera_pixel_count(&handle_); }
+
+ private:
+  showers_Camera handle_;
+};
+
+}  // namespace showers
