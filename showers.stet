@@ -3,7 +3,12 @@
 // A panic would end the pipeline's process.
 must not panic
 
+import ./src/batch { BadBatch }
 import ./src/camera { BadGeometry }
+import ./src/cleaning
 
 // Returns a sentence about the problem, for a log.
 export fn describe_geometry(problem: BadGeometry) -> Text { "{problem}" }
+
+// Returns a sentence about the problem, for a log.
+export fn describe_batch(problem: BadBatch) -> Text { "{problem}" }

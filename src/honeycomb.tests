@@ -39,3 +39,9 @@ pub fn pixels(rings: Int, broken: [Cell] = []) -> List<Pixel> {
 pub fn hexagon(rings: Int, broken: [Cell] = []) -> Camera {
   Camera.new(pixels(rings, broken), spacing)
 }
+
+// Returns an image that has these values, and zero everywhere else.
+pub fn paint(rings: Int, values: [(Cell, F32)]) -> List<F32> {
+  by_cell = Map.of(values, ((at, value)) => ((at.q, at.r), value))
+  cells(rings).map(at => by_cell.get((at.q, at.r)) else 0.0)
+}

@@ -13,6 +13,7 @@
 namespace showers {
 
 using Pixel = showers_Pixel;
+using Thresholds = showers_Thresholds;
 
 // Thrown when the library refuses its input. Nothing has been changed.
 struct Refused : std::invalid_argument {
@@ -46,6 +47,16 @@ class Camera {
   ~Camera() { showers_drop_Camera(&handle_); }
 
   size_t pixel_count() const { return showers_Camera_pixel_count(&handle_); }
+
+  // Zeroes the noise in a batch, which is any number of images, one after another.
+  void clean(std::span<float> charges, std::span<const float> times,
+             const Thresholds &thresholds = showers_default_thresholds) const {
+    auto outcome = showers_clean(&handle_, &thresholds, {charges.data(), charges.size()},
+                                 {times.data(), times.size()});
+    if (outcome.kind == showers_NothingOrBadBatch_failed) {
+      detail::refuse(showers_describe_batch(&outcome.failed));
+    }
+  }
 
  private:
   showers_Camera handle_;

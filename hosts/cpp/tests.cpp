@@ -42,8 +42,40 @@ static void refuses_bad_geometry() {
          "pixel 3 isn't within 90 degrees of the pointing");
 }
 
+// In a hexagon of one ring, pixel 3 is in the middle, and touches the other six.
+static void cleans_in_place() {
+  auto pixels = hexagon(1);
+  pixels[6].is_broken = true;
+  showers::Camera camera(pixels, spacing);
+  std::vector<float> charges = {6.1f, 6.2f, 4.9f, 20.3f, -1, 0, 50, /* next */ 0, 0, 0, 7, 0, 0, 50};
+  std::vector<float> times = {11, 15, 10, 10, 10, 10, 10, /* next */ 0, 0, 0, 0, 0, 0, 0};
+  camera.clean(charges, times);
+  EXPECT((charges == std::vector<float>{6.1f, 0, 0, 20.3f, 0, 0, 0, 0, 0, 0, 0, 0, 0, 0}));
+
+  camera.clean(charges, times, {.bright = 20, .dim = 7, .max_delay = 2});
+  EXPECT(charges[0] == 0 && charges[3] == 20.3f);
+  camera.clean({}, {});
+}
+
+static void leaves_a_refused_batch_alone() {
+  showers::Camera camera(hexagon(1), spacing);
+  std::vector<float> charges(14, 1), times(14);
+  EXPECT(refusal([&] { camera.clean(charges, {}); }) == "the batch needs one time for each charge");
+  EXPECT(refusal([&] { camera.clean({charges.data(), 8}, {times.data(), 8}); }) ==
+         "the batch isn't a whole number of this camera's images");
+  EXPECT(refusal([&] { camera.clean(charges, times, {}); }) ==
+         "the thresholds have to be finite, with 0 < dim <= bright and 0 <= max_delay");
+  charges[13] = INFINITY;
+  auto before = charges;
+  EXPECT(refusal([&] { camera.clean(charges, times); }) ==
+         "the charge of pixel 6 in image 1 isn't finite");
+  EXPECT(charges == before && charges[0] == 1);
+}
+
 int main() {
   builds_a_camera();
   refuses_bad_geometry();
+  cleans_in_place();
+  leaves_a_refused_batch_alone();
   std::puts("The C++ tests passed.");
 }

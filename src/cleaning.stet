@@ -1,0 +1,110 @@
+// Separates a flash from the noise of the night sky.
+
+import ./batch { BadBatch, count_images, image_of, is_readable }
+import ./camera { Camera, are_beside }
+
+// Each limit includes its own value.
+pub data Thresholds {
+  // A pixel with this charge or more is bright.
+  bright: F32,
+  // A pixel with less charge than this is noise, wherever it is.
+  dim: F32,
+  // How long before or after a bright neighbor a dim pixel's light may arrive.
+  max_delay: F32,
+}
+
+// The usual two levels for a camera like H.E.S.S.'s, in photoelectrons, and a delay in nanoseconds.
+export const default_thresholds = Thresholds { bright: 10.0, dim: 5.0, max_delay: 2.0 }
+
+// Zeroes every charge in a batch, except those of working pixels that are bright, or that are dim
+// and beside a working bright pixel whose time is close. `times` is laid out as `charges` is, and a
+// time that isn't finite is close to no other. A batch that's refused isn't changed.
+export fn clean(camera: Camera, thresholds: Thresholds, edit charges: [F32], times: [F32])
+    fails BadBatch {
+  claim succeeds
+    == (make_sense(thresholds) and times.size == charges.size and is_readable(old charges, camera))
+  claim if fails { identical(charges, old charges) }
+  claim if succeeds {
+    every image in 0..charges.size / camera.pixels.size {
+      is_cleaned(
+        camera,
+        thresholds,
+        image_of(old charges, camera, image),
+        image_of(times, camera, image),
+        image_of(charges, camera, image),
+      )
+    }
+  }
+
+  if not thresholds.are_valid() { fail :bad_thresholds }
+  if times.size != charges.size { fail :sizes_differ }
+
+  size = camera.pixels.size
+  for image in 0..count_images(camera, charges) {
+    (start, end) = (image * size, (image + 1) * size)
+    clean_image(camera, thresholds, edit charges[start..end], times[start..end])
+  }
+}
+
+spec fn make_sense(thresholds: Thresholds) -> Bool {
+  Thresholds { bright, dim, max_delay } = thresholds
+  0.0 < dim <= bright < F32.infinity() and 0.0 <= max_delay < F32.infinity()
+}
+
+// Each survivor has the very bits that it had before, and every other pixel is zero.
+spec fn is_cleaned(
+  camera: Camera,
+  thresholds: Thresholds,
+  before: [F32],
+  times: [F32],
+  after: [F32],
+) -> Bool {
+  size = camera.pixels.size
+  before.size == size and times.size == size and after.size == size and every pixel in 0..size {
+    is_supported = any other in 0..size {
+      are_beside(camera.pixels, camera.spacing, pixel, other)
+        and not camera.pixels[other].is_broken
+        and before[other] >= thresholds.bright
+        and (times[pixel] - times[other]).abs() <= thresholds.max_delay
+    }
+
+    survives = not camera.pixels[pixel].is_broken
+      and (before[pixel] >= thresholds.bright or (before[pixel] >= thresholds.dim and is_supported))
+    identical(after[pixel], if survives { before[pixel] } else { F32(0) })
+  }
+}
+
+fn Thresholds.are_valid(self) -> Bool {
+  0.0 < @dim <= @bright and @bright.is_finite() and @max_delay >= 0.0 and @max_delay.is_finite()
+}
+
+// This needs no copy of the image. Only working bright pixels give support, and those never change.
+fn clean_image(camera: Camera, thresholds: Thresholds, edit charges: [F32], times: [F32]) {
+  require charges.size == camera.pixels.size, times.size == camera.pixels.size
+  require thresholds.are_valid()
+  claim is_cleaned(camera, thresholds, old charges, times, charges)
+
+  for pixel in 0..charges.size {
+    if not survives(camera, thresholds, charges, times, pixel) { charges[pixel] = 0.0 }
+  }
+}
+
+inline fn survives(
+  camera: Camera,
+  thresholds: Thresholds,
+  charges: [F32],
+  times: [F32],
+  pixel: Size,
+) -> Bool {
+  require charges.size == camera.pixels.size, times.size == camera.pixels.size, pixel < charges.size
+
+  // Most pixels are noise, so that test comes first.
+  if not charges[pixel] >= thresholds.dim or camera.pixels[pixel].is_broken { return false }
+  if charges[pixel] >= thresholds.bright { return true }
+
+  camera.neighbors[pixel].any(
+    other => charges[other] >= thresholds.bright
+      and not camera.pixels[other].is_broken
+      and (times[pixel] - times[other]).abs() <= thresholds.max_delay
+  )
+}

@@ -1,0 +1,138 @@
+import random
+import ./batch { Place }
+import ./honeycomb { Cell, cell, cells, hexagon, paint, steps }
+
+// Cleans an image in which only the middle row has light, and returns that row's first pixels.
+fn clean_row(charges: [F32], times: [F32], broken: [Int] = []) -> List<F32> {
+  camera = hexagon(2, broken.map(at => cell(at - 2, 0)))
+  start = 7
+  var image = List.filled(19, F32(0)), image_times = List.filled(19, F32(0))
+  image[start..start + charges.size].copy_from(charges)
+  image_times[start..start + times.size].copy_from(times)
+  clean(camera, default_thresholds, edit image, image_times)
+  copy image[start..start + charges.size]
+}
+
+test "a dim pixel survives beside a bright one, and doesn't pass that on" {
+  expect clean_row([6.1, 20.3, 7.7, 8.0, 9.0], []) == [6.1, 20.3, 7.7, 0.0, 0.0]
+}
+
+test "a bright pixel survives alone, and whenever it arrived" {
+  expect clean_row([0.0, 12.0, 0.0, 30.0, 40.0], [0.0, 99.0, 0.0, -50.0, 50.0])
+    == [0.0, 12.0, 0.0, 30.0, 40.0]
+}
+
+test "noise is zeroed even beside a bright pixel" {
+  expect clean_row([4.999, 20.0, -7.0], []) == [0.0, 20.0, 0.0]
+}
+
+test "each limit includes its own value" {
+  expect clean_row([5.0, 10.0, 5.0], [28.0, 30.0, 32.0]) == [5.0, 10.0, 5.0]
+  expect clean_row([5.0, 10.0, 5.0], [27.99, 30.0, 32.01]) == [0.0, 10.0, 0.0]
+  expect clean_row([5.0, 9.999, 5.0], []) == [0.0, 0.0, 0.0]
+}
+
+test "one neighbor has to be both bright and close in time" {
+  expect clean_row([20.0, 6.0, 6.0], [9.0, 0.0, 0.0]) == [20.0, 0.0, 0.0]
+  expect clean_row([20.0, 6.0, 20.0], [9.0, 0.0, 0.0]) == [20.0, 6.0, 20.0]
+}
+
+test "a broken pixel supports neither neighbor, and is zeroed whatever it holds" {
+  reading = each(F32(500), F32(6), F32.nan(), F32.infinity())
+  expect clean_row([6.0, reading, 6.0], [], broken: [1]) == [0.0, 0.0, 0.0]
+  expect clean_row([20.0, reading, 20.0], [], broken: [1]) == [20.0, 0.0, 20.0]
+}
+
+test "a time that isn't finite is close to no other" {
+  time = each(F32.nan(), F32.infinity())
+  expect clean_row([6.0, 20.0, 6.0], [0.0, time, time]) == [0.0, 20.0, 0.0]
+}
+
+test "an empty batch is accepted" {
+  var charges = List<F32>()
+  expect clean(hexagon(1), default_thresholds, edit charges, []) succeeds
+}
+
+test "a bad charge in a later image leaves the whole batch as it was" {
+  var charges = List.filled(21, F32(1))
+  charges[18] = each(F32.nan(), F32.infinity(), -F32.infinity())
+  before = copy charges
+  expect clean(
+    hexagon(1),
+    default_thresholds,
+    edit charges,
+    List.filled(21, F32(0)),
+  ) fails :bad_charge(Place { image: 2, pixel: 4 })
+  expect charges.map(charge => charge.bits()) == before.map(charge => charge.bits())
+}
+
+test "a batch of the wrong size is refused" {
+  var charges = List.filled(8, F32(1))
+  expect clean(
+    hexagon(1),
+    default_thresholds,
+    edit charges,
+    List.filled(8, F32(0)),
+  ) fails :partial_image
+  expect clean(
+    hexagon(1),
+    default_thresholds,
+    edit charges[..7],
+    List.filled(14, F32(0)),
+  ) fails :sizes_differ
+}
+
+test "thresholds that make no sense are refused" {
+  thresholds = each(
+    Thresholds { bright: 5.0, dim: 10.0, max_delay: 2.0 },
+    Thresholds { bright: 10.0, dim: 0.0, max_delay: 2.0 },
+    Thresholds { bright: 10.0, dim: 5.0, max_delay: -1.0 },
+    Thresholds { bright: F32.infinity(), dim: 5.0, max_delay: 2.0 },
+    Thresholds { bright: 10.0, dim: F32.nan(), max_delay: 2.0 },
+    Thresholds { bright: 10.0, dim: 5.0, max_delay: F32.infinity() },
+  )
+  var charges = paint(1, [])
+  expect clean(hexagon(1), thresholds, edit charges, paint(1, [])) fails :bad_thresholds
+}
+
+// The model starts from a dark image, and has each bright pixel light itself and its neighbors.
+fn plain_clean(grid: [Cell], broken: [Cell], charges: [F32], times: [F32]) -> List<F32> {
+  var kept = List.filled(grid.size, F32(0))
+  for core, here in grid {
+    if broken.has(here) or charges[core] < 10.0 { continue }
+
+    for at, there in grid {
+      is_close = times[core] - 2.0 <= times[at] <= times[core] + 2.0
+      if steps(here, there) <= 1 and is_close and charges[at] >= 5.0 and not broken.has(there) {
+        kept[at] = charges[at]
+      }
+    }
+  }
+
+  kept
+}
+
+test "a batch is cleaned as the plain model cleans each image, and only once" (seed: u32) {
+  var rng = random.new(seed), broken = List<Cell>()
+  grid = cells(3)
+  for at in grid {
+    if rng.below(6) == 0 { broken.push(at) }
+  }
+
+  var charges = List<F32>(), times = List<F32>(), expected = List<F32>()
+  for _ in 0..3 {
+    start = charges.size
+    for _ in grid {
+      charges.push(F32(rng.below(28) - 4) / 2.0)
+      times.push(F32(rng.below(8)))
+    }
+
+    expected.append(plain_clean(grid, broken, charges[start..], times[start..]))
+  }
+
+  camera = hexagon(3, broken)
+  for _ in 0..2 {
+    clean(camera, default_thresholds, edit charges, times)
+    expect charges == expected
+  }
+}
