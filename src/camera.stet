@@ -1,4 +1,4 @@
-// A camera's honeycomb of pixels: where they are, and which of them touch.
+// A camera's honeycomb of pixels: where they are, which of them touch, and which are on its edge.
 
 // x and y are the pixel's center on the sky, in degrees from where the telescopes point.
 pub data Pixel { x: F64, y: F64, is_broken: Bool = false }
@@ -33,6 +33,7 @@ pub type Camera {
   pub readonly pixels: List<Pixel>,
   pub readonly spacing: F64,
   pub readonly neighbors: List<List<Size>>,
+  pub readonly is_on_edge: List<Bool>,
 }
   claim @pixels.size > 0 and @neighbors.size == @pixels.size
   claim every around in @neighbors {
@@ -43,6 +44,7 @@ pub type Camera {
       @neighbors[pixel].has(other) == are_beside(@pixels, @spacing, pixel, other)
     }
   }
+  claim covers_the_edge(@pixels, @neighbors, @is_on_edge)
 
 // Two different pixels are beside each other if their centers are at most 1.2 spacings apart.
 pub spec fn are_beside(pixels: [Pixel], spacing: F64, a: Int, b: Int) -> Bool {
@@ -50,6 +52,19 @@ pub spec fn are_beside(pixels: [Pixel], spacing: F64, a: Int, b: Int) -> Bool {
   dx = pixels[a].x - pixels[b].x
   dy = pixels[a].y - pixels[b].y
   dx * dx + dy * dy <= (1.2 * spacing) * (1.2 * spacing)
+}
+
+// A pixel is on the edge if it lacks a neighbor. Light that leaves the camera over a broken part of
+// the edge isn't seen there, so the edge also takes in the pixels behind that part.
+spec fn covers_the_edge(pixels: [Pixel], neighbors: [List<Size>], is_on_edge: [Bool]) -> Bool {
+  neighbors.size == pixels.size
+    and is_on_edge.size == pixels.size
+    and every pixel, around in neighbors {
+      is_on_edge[pixel]
+        or (around.size >= 6 and every other in around {
+          not (other < pixels.size and is_on_edge[other] and pixels[other].is_broken)
+        })
+    }
 }
 
 // Builds a camera from its pixels, in the order that its images list them. `spacing` is the
@@ -65,7 +80,8 @@ export fn Camera.new(pixels: [Pixel], spacing: F64) -> Camera fails BadGeometry 
 
   var neighbors = List<List<Size>>()
   for pixel in 0..pixels.size { neighbors.push(find_neighbors(pixels, spacing, pixel)) }
-  Camera { pixels, spacing, neighbors }
+  is_on_edge = find_edge(pixels, neighbors)
+  Camera { pixels, spacing, neighbors, is_on_edge }
 }
 
 // Returns how many charges each of this camera's images has.
@@ -101,6 +117,34 @@ fn find_neighbors(pixels: [Pixel], spacing: F64, pixel: Size) -> List<Size> fail
   // A pixel with no neighbor usually means that the spacing is in another unit than the positions.
   if not 1 <= found.size <= hexagon_sides { fail :off_the_honeycomb(pixel) }
   found
+}
+
+fn find_edge(pixels: [Pixel], neighbors: [List<Size>]) -> List<Bool> {
+  proved require neighbors.size == pixels.size
+  proved require every around in neighbors {
+    every other in around { other < pixels.size }
+  }
+
+  claim covers_the_edge(pixels, neighbors, result)
+
+  var is_on_edge = neighbors.map(around => around.size < hexagon_sides)
+  loop {
+    var has_grown = false
+    for pixel, around in neighbors {
+      invariant has_grown or every done in 0..pixel {
+        is_on_edge[done]
+          or every other in neighbors[done] { not (is_on_edge[other] and pixels[other].is_broken) }
+      }
+
+      if not is_on_edge[pixel]
+          and around.any(other => is_on_edge[other] and pixels[other].is_broken) {
+        is_on_edge[pixel] = true
+        has_grown = true
+      }
+    }
+
+    if not has_grown { return is_on_edge }
+  }
 }
 
 fn squared(x: F64) -> F64 { x * x }

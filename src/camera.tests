@@ -1,5 +1,5 @@
 import random
-import ./honeycomb { cells, hexagon, steps }
+import ./honeycomb { cell, cells, hexagon, steps }
 
 fn neighbors_on_grid(grid: [honeycomb.Cell]) -> List<List<Size>> {
   grid.map(here => {
@@ -66,4 +66,36 @@ test "a pixel with seven neighbors is refused" {
   })
 
   expect Camera.new([Pixel { x: 0.0, y: 0.0 }] + ring, 1.0) fails :off_the_honeycomb(0)
+}
+
+// Returns the cells that are on the edge of a hexagon, although they aren't in its outer ring.
+fn inner_edge(rings: Int, broken: [honeycomb.Cell]) -> List<honeycomb.Cell> {
+  camera = hexagon(rings, broken)
+  var found = List<honeycomb.Cell>()
+  for pixel, at in cells(rings) {
+    if camera.is_on_edge[pixel] and steps(at, cell(0, 0)) < rings { found.push(at) }
+  }
+
+  found
+}
+
+test "the edge of a working camera is its outer ring" {
+  expect hexagon(3).is_on_edge == cells(3).map(at => steps(at, cell(0, 0)) == 3)
+}
+
+test "a broken pixel inside the camera makes no edge" {
+  expect inner_edge(3, [cell(0, 0), cell(2, 0)]).is_empty()
+}
+
+test "the edge moves inward behind broken pixels that reach it" {
+  expect inner_edge(3, [cell(3, 0)]) == [cell(2, 0)]
+
+  // The crack runs against the order that the pixels are listed in.
+  crack = [cell(0, 3), cell(0, 2), cell(0, 1), cell(0, 0)]
+  expect inner_edge(3, crack) == cells(2).filter(at => crack.any(broken => steps(at, broken) <= 1))
+}
+
+test "a hole in the honeycomb has an edge" {
+  pixels = honeycomb.pixels(3).filter(pixel => pixel.x != 0.0 or pixel.y != 0.0)
+  expect Camera.new(pixels, honeycomb.spacing).is_on_edge.count(is_on => is_on) == 18 + 6
 }
