@@ -6,6 +6,7 @@ must not panic
 import ./src/batch { BadBatch }
 import ./src/camera { BadGeometry }
 import ./src/cleaning
+import ./src/streaks
 
 // Returns a sentence about the problem, for a log.
 export fn describe_geometry(problem: BadGeometry) -> Text { "{problem}" }

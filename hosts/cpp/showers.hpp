@@ -2,9 +2,11 @@
 // showers.h, which the build writes, documents each field and function.
 #pragma once
 
+#include <memory>
 #include <span>
 #include <stdexcept>
 #include <string>
+#include <vector>
 
 // Without this the library's types are hidden, and GCC warns about every class that holds one.
 #define STET_HIDES_NOTHING
@@ -14,6 +16,8 @@ namespace showers {
 
 using Pixel = showers_Pixel;
 using Thresholds = showers_Thresholds;
+using Streak = showers_Streak;
+using StreakOrNone = showers_StreakOrNone;
 
 // Thrown when the library refuses its input. Nothing has been changed.
 struct Refused : std::invalid_argument {
@@ -22,11 +26,13 @@ struct Refused : std::invalid_argument {
 
 namespace detail {
 
-// Frees the library's message, and throws a copy of it.
+// Frees a value that the library made, at the end of the scope.
+template <typename T>
+using Owned = std::unique_ptr<T, void (*)(T *)>;
+
 [[noreturn]] inline void refuse(showers_Text message) {
-  std::string text(message.data, message.size);
-  showers_drop_Text(&message);
-  throw Refused(text);
+  Owned<showers_Text> text(&message, showers_drop_Text);
+  throw Refused(std::string(text->data, text->size));
 }
 
 }  // namespace detail
@@ -56,6 +62,16 @@ class Camera {
     if (outcome.kind == showers_NothingOrBadBatch_failed) {
       detail::refuse(showers_describe_batch(&outcome.failed));
     }
+  }
+
+  // Returns the streak in each image of a cleaned batch. A dark image has none.
+  std::vector<StreakOrNone> measure(std::span<const float> charges) const {
+    auto outcome = showers_measure(&handle_, {charges.data(), charges.size()});
+    if (outcome.kind == showers_StreakOrNoneListOrBadBatch_failed) {
+      detail::refuse(showers_describe_batch(&outcome.failed));
+    }
+    detail::Owned<showers_StreakOrNoneList> list(&outcome.ok, showers_drop_StreakOrNoneList);
+    return {list->data, list->data + list->size};
   }
 
  private:

@@ -72,10 +72,31 @@ static void leaves_a_refused_batch_alone() {
   EXPECT(charges == before && charges[0] == 1);
 }
 
+static void measures_each_image() {
+  showers::Camera camera(hexagon(2), spacing);
+  std::vector<float> charges(3 * 19);
+  charges[8] = charges[10] = 10;  // Either side of the middle, in the first image.
+  charges[9] = 20;
+  charges[2 * 19] = 12;  // A corner of the third.
+
+  auto streaks = camera.measure(charges);
+  EXPECT(streaks.size() == 3 && streaks[0].is_some && !streaks[1].is_some && streaks[2].is_some);
+  const showers::Streak &first = streaks[0].value;
+  EXPECT(first.charge == 40 && first.pixel_count == 3 && !first.is_cut_off);
+  EXPECT(std::abs(first.ellipse.length - spacing * std::sqrt(0.5)) < 1e-12);
+  EXPECT(first.ellipse.width == 0 && first.ellipse.angle == 0);
+  EXPECT(streaks[2].value.is_cut_off);
+
+  EXPECT(camera.measure({}).empty());
+  EXPECT(refusal([&] { camera.measure({charges.data(), 20}); }) ==
+         "the batch isn't a whole number of this camera's images");
+}
+
 int main() {
   builds_a_camera();
   refuses_bad_geometry();
   cleans_in_place();
   leaves_a_refused_batch_alone();
+  measures_each_image();
   std::puts("The C++ tests passed.");
 }
