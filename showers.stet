@@ -6,6 +6,7 @@ must not panic
 import ./src/batch { BadBatch }
 import ./src/camera { BadGeometry }
 import ./src/cleaning
+import ./src/direction { BadEvent }
 import ./src/streaks
 
 // Returns a sentence about the problem, for a log.
@@ -13,3 +14,6 @@ export fn describe_geometry(problem: BadGeometry) -> Text { "{problem}" }
 
 // Returns a sentence about the problem, for a log.
 export fn describe_batch(problem: BadBatch) -> Text { "{problem}" }
+
+// Returns a sentence about the problem, for a log.
+export fn describe_event(problem: BadEvent) -> Text { "{problem}" }

@@ -18,6 +18,8 @@ using Pixel = showers_Pixel;
 using Thresholds = showers_Thresholds;
 using Streak = showers_Streak;
 using StreakOrNone = showers_StreakOrNone;
+using Selection = showers_Selection;
+using Finding = showers_Finding;
 
 // Thrown when the library refuses its input. Nothing has been changed.
 struct Refused : std::invalid_argument {
@@ -77,5 +79,16 @@ class Camera {
  private:
   showers_Camera handle_;
 };
+
+// Intersects the axes of one event's streaks. The finding only has a direction if its kind is
+// showers_Finding_direction.
+inline Finding find_direction(std::span<const StreakOrNone> streaks,
+                              const Selection &selection = showers_default_selection) {
+  auto outcome = showers_find_direction({streaks.data(), streaks.size()}, &selection);
+  if (outcome.kind == showers_FindingOrBadEvent_failed) {
+    detail::refuse(showers_describe_event(&outcome.failed));
+  }
+  return outcome.ok;
+}
 
 }  // namespace showers

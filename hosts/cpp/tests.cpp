@@ -92,11 +92,40 @@ static void measures_each_image() {
          "the batch isn't a whole number of this camera's images");
 }
 
+static showers::StreakOrNone streak_at(double x, double y, double angle) {
+  return {.is_some = true,
+          .value = {.ellipse = {.x = x, .y = y, .length = 0.2, .width = 0.05, .angle = angle},
+                    .charge = 100,
+                    .pixel_count = 8,
+                    .is_cut_off = false}};
+}
+
+static void intersects_axes() {
+  std::vector<showers::StreakOrNone> event = {streak_at(1, 0.5, 0), {}, streak_at(-0.25, 2, 90)};
+  auto finding = showers::find_direction(event);
+  EXPECT(finding.kind == showers_Finding_direction && finding.direction.streak_count == 2);
+  EXPECT(std::hypot(finding.direction.x + 0.25, finding.direction.y - 0.5) < 1e-12);
+
+  event[2].value.ellipse.angle = 9;
+  EXPECT(showers::find_direction(event).kind == showers_Finding_nearly_parallel);
+  EXPECT(showers::find_direction(event, {.min_pixels = 3, .max_roundness = 0.9, .min_angle = 5}).kind ==
+         showers_Finding_direction);
+  event[2].value.is_cut_off = true;
+  EXPECT(showers::find_direction(event).kind == showers_Finding_too_few_streaks);
+
+  EXPECT(refusal([&] { showers::find_direction(event, {}); }) ==
+         "the selection needs 2 <= min_pixels, 0 < max_roundness <= 1 and 0.001 <= min_angle <= 90");
+  event[0].value.ellipse.x = NAN;
+  EXPECT(refusal([&] { showers::find_direction(event); }) ==
+         "streak 0 has a number that's out of range");
+}
+
 int main() {
   builds_a_camera();
   refuses_bad_geometry();
   cleans_in_place();
   leaves_a_refused_batch_alone();
   measures_each_image();
+  intersects_axes();
   std::puts("The C++ tests passed.");
 }

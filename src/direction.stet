@@ -1,0 +1,171 @@
+// Finds where a gamma ray came from. Each telescope sees a streak that points back to that place,
+// so it's where their axes cross.
+
+import ./ellipse { Ellipse }
+import ./streaks { Streak }
+
+// Says which axes can be trusted.
+pub data Selection {
+  // The fewest pixels that a streak may have.
+  min_pixels: Int,
+  // A streak's width has to be less than this fraction of its length, since round light has no
+  // axis.
+  max_roundness: F64,
+  // Two axes are nearly parallel if they meet at fewer degrees than this.
+  min_angle: F64,
+}
+
+export const default_selection = Selection { min_pixels: 3, max_roundness: 0.9, min_angle: 10.0 }
+
+// x and y are in degrees, as a pixel's are. `streak_count` is how many streaks were trusted.
+pub data Direction { x: F64, y: F64, streak_count: Int }
+
+// It's normal for an event to have no direction, so that isn't a failure.
+pub type Finding = too_few_streaks | nearly_parallel | direction(Direction)
+
+// `bad_streak` holds the index of a streak that no camera could have measured.
+pub type BadEvent = bad_selection | bad_streak(Size)
+
+BadEvent is Shown {
+  fn text(self) -> Text {
+    match self {
+      :bad_selection => "the selection needs 2 <= min_pixels, 0 < max_roundness <= 1 and {least_angle} <= min_angle <= 90"
+      :bad_streak(at) => "streak {at} has a number that's out of range"
+    }
+  }
+}
+
+// Axes that are closer than this may differ only by rounding.
+const least_angle = 0.001
+
+// Finds the direction of one event, from the streak that each telescope measured, if it saw one.
+// The telescopes have to point the same way, with their cameras' x and y lined up.
+export fn find_direction(streaks: [Streak?], selection: Selection) -> Finding fails BadEvent {
+  claim succeeds
+    == (selection.is_valid() and every seen in streaks {
+      if seen is some(streak) { is_plausible(streak) }
+    })
+
+  // No selection can turn off the rule about parallel axes.
+  claim if succeeds { selection.min_angle >= 0.001 }
+  claim if succeeds {
+    (result is :direction(_)) == any i in 0..streaks.size {
+      any j in 0..i { can_intersect(streaks[i], streaks[j], selection) }
+    }
+  }
+
+  if not selection.is_valid() { fail :bad_selection }
+  if streaks.find_where(seen => seen is some(streak) and not is_plausible(streak)) is some(at) {
+    fail :bad_streak(at)
+  }
+
+  intersect(trusted_axes(streaks, selection), selection.min_angle)
+}
+
+// An event has the very same finding if a telescope whose streak is cut off had seen nothing.
+pub proof fn cut_off_streak_has_no_part(seen: [Streak?], without: [Streak?], selection: Selection) {
+  require without.size == seen.size
+  require every at in 0..seen.size {
+    identical(without[at], seen[at])
+      or (without[at] is none and seen[at] is some(streak) and streak.is_cut_off)
+  }
+
+  claim if find_direction(seen, selection) returns finding {
+    identical(find_direction(without, selection), finding)
+  }
+}
+
+// Both streaks are whole and can be trusted, and their axes are apart whichever way each one runs.
+spec fn can_intersect(a: Streak?, b: Streak?, selection: Selection) -> Bool {
+  a is some(first)
+    and b is some(second)
+    and is_trusted(first, selection)
+    and is_trusted(second, selection)
+    and are_apart(first.ellipse.angle, second.ellipse.angle, selection.min_angle)
+}
+
+spec fn is_trusted(streak: Streak, selection: Selection) -> Bool {
+  not streak.is_cut_off
+    and streak.pixel_count >= selection.min_pixels
+    and streak.ellipse.width < selection.max_roundness * streak.ellipse.length
+}
+
+spec fn are_apart(a: F64, b: F64, min_angle: F64) -> Bool {
+  (a - b).abs() >= min_angle and 180.0 - (a - b).abs() >= min_angle
+}
+
+fn Selection.is_valid(self) -> Bool {
+  @min_pixels >= 2 and 0.0 < @max_roundness <= 1.0 and least_angle <= @min_angle <= 90.0
+}
+
+// These ranges hold whatever `measure` can return, and keep the sums in `intersect` finite.
+fn is_plausible(streak: Streak) -> Bool {
+  Ellipse { x, y, length, width, angle } = streak.ellipse
+  x.abs() <= 180.0
+    and y.abs() <= 180.0
+    and 0.0 <= width <= length <= 180.0
+    and angle.abs() <= 90.0
+    and 1e-50 <= streak.charge <= 1e60
+}
+
+// A line through (x, y), and how much it counts.
+data Axis { x: F64, y: F64, angle: F64, weight: F64 }
+
+fn trusted_axes(streaks: [Streak?], selection: Selection) -> List<Axis> {
+  streaks.filter_map(seen => selection.axis_of(seen))
+}
+
+fn Selection.axis_of(self, seen: Streak?) -> Axis? {
+  streak = try seen
+  Ellipse { x, y, length, width, angle } = streak.ellipse
+  if streak.is_cut_off or streak.pixel_count < @min_pixels { return none }
+  if not width < @max_roundness * length { return none }
+
+  // A bright, narrow streak shows its axis best.
+  Axis { x, y, angle, weight: streak.charge * (1.0 - width / length) }
+}
+
+// Averages the crossing points of all the pairs that aren't nearly parallel.
+fn intersect(axes: [Axis], min_angle: F64) -> Finding {
+  claim (result is :direction(_)) == any i in 0..axes.size {
+    any j in 0..i { are_apart(axes[i].angle, axes[j].angle, min_angle) }
+  }
+
+  // A nearly parallel pair isn't averaged in, even if other pairs give a direction.
+  claim before crossing(a, b) { are_apart(a.angle, b.angle, min_angle) }
+
+  if axes.size < 2 { return :too_few_streaks }
+
+  var x = 0.0, y = 0.0, weight = 0.0, has_crossing = false
+  for at, a in axes {
+    for b in axes[..at] {
+      between = (a.angle - b.angle).abs()
+      if not (between >= min_angle and 180.0 - between >= min_angle) { continue }
+
+      point = crossing(a, b)
+      x += point.weight * point.x
+      y += point.weight * point.y
+      weight += point.weight
+      has_crossing = true
+    }
+  }
+
+  if not has_crossing { return :nearly_parallel }
+  :direction(Direction { x: x / weight, y: y / weight, streak_count: axes.size })
+}
+
+data Crossing { x: F64, y: F64, weight: F64 }
+
+fn crossing(a: Axis, b: Axis) -> Crossing {
+  (a_cos, a_sin) = (a.angle.to_radians().cos(), a.angle.to_radians().sin())
+  (b_cos, b_sin) = (b.angle.to_radians().cos(), b.angle.to_radians().sin())
+  sine = a_cos * b_sin - a_sin * b_cos
+  along_a = ((b.x - a.x) * b_sin - (b.y - a.y) * b_cos) / sine
+
+  // An error in either axis moves the point by 1 / sine times as much.
+  Crossing {
+    x: a.x + along_a * a_cos,
+    y: a.y + along_a * a_sin,
+    weight: a.weight * b.weight * sine * sine,
+  }
+}

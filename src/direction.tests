@@ -1,0 +1,139 @@
+import random
+
+// Returns a streak whose axis runs through (x, y), and whose center is one degree from there.
+fn through(x: F64, y: F64, angle: F64, charge: F64 = 100.0) -> Streak {
+  Streak {
+    ellipse: Ellipse {
+      x: x + angle.to_radians().cos(),
+      y: y + angle.to_radians().sin(),
+      length: 0.2,
+      width: 0.05,
+      angle,
+    },
+    charge,
+    pixel_count: 10,
+    is_cut_off: false,
+  }
+}
+
+fn find(seen: [Streak?]) -> Finding { find_direction(seen, default_selection) }
+
+fn is_at(finding: Finding, x: F64, y: F64, streak_count: Int) -> Bool {
+  finding is :direction(found)
+    and (found.x - x).hypot(found.y - y) < 1e-9
+    and found.streak_count == streak_count
+}
+
+test "two axes give the place where they cross" {
+  expect is_at(find([through(0.5, -0.3, 20.0), none, through(0.5, -0.3, 90.0)]), 0.5, -0.3, 2)
+}
+
+test "an event needs two streaks" {
+  expect find([]) == :too_few_streaks
+  expect find([none, through(0.0, 0.0, 20.0)]) == :too_few_streaks
+}
+
+test "a streak that's cut off, tiny or round is left out" {
+  var bad = through(1.0, 1.0, -45.0, charge: 1e6)
+  match each(0, 1, 2) {
+    0 => bad.is_cut_off = true
+    1 => bad.pixel_count = 2
+    else => bad.ellipse.width = 0.19
+  }
+
+  expect find([through(0.0, 0.0, 20.0), bad]) == :too_few_streaks
+  expect is_at(find([through(0.0, 0.0, 20.0), bad, through(0.0, 0.0, 70.0)]), 0.0, 0.0, 2)
+}
+
+test "axes under 10 degrees apart are nearly parallel, even across the vertical" {
+  (a, b) = each((30.0, 30.0), (30.0, 39.99), (-4.0, 4.0), (88.0, -88.0), (90.0, -90.0))
+  expect find([through(0.0, 0.0, a), through(0.1, 0.2, b)]) == :nearly_parallel
+}
+
+test "axes exactly 10 degrees apart give a direction" {
+  (a, b) = each((30.0, 40.0), (85.0, -85.0))
+  expect is_at(find([through(0.1, 0.2, a), through(0.1, 0.2, b)]), 0.1, 0.2, 2)
+}
+
+test "two parallel axes each still cross a third, and the better one counts more" {
+  upright = through(0.0, 0.0, 90.0)
+  expect is_at(
+    find([through(0.0, 0.0, 0.0), through(0.0, 1.0, 0.0, charge: 300.0), upright]),
+    0.0,
+    0.75,
+    3,
+  )
+
+  var wide = through(0.0, 1.0, 0.0)
+  wide.ellipse.width = 0.15
+  expect is_at(find([through(0.0, 0.0, 0.0), wide, upright]), 0.0, 0.25, 3)
+}
+
+test "the crossing of a nearly parallel pair is never averaged in" {
+  // The first two cross 11 degrees away, and meet the third at (0, -1) and (0, 1).
+  seen: List<Streak?> = [
+    through(0.0, -1.0, 4.99),
+    through(0.0, 1.0, -4.99),
+    through(0.0, 0.0, 90.0),
+  ]
+  expect is_at(find(seen), 0.0, 0.0, 3)
+}
+
+// If no pair is left out, the average is the point of least squares: the axes' pulls on it cancel.
+test "the direction is the point that's nearest to all the axes" (seed: u32) {
+  var rng = random.new(seed), seen = List<Streak>()
+  for telescope in 0..4 {
+    angle = F64(telescope) * 45.0 - 90.0 + rng.float() * 30.0
+    seen.push(through(rng.float(), rng.float(), angle, 50.0 + rng.float() * 500.0))
+  }
+
+  rng.shuffle(edit seen)
+  :direction(found) = find(seen.map(streak => some(streak))) else panic("no direction")
+  var pull_x = 0.0, pull_y = 0.0
+  for streak in seen {
+    Ellipse { x, y, angle, .. } = streak.ellipse
+    (across_x, across_y) = (-angle.to_radians().sin(), angle.to_radians().cos())
+    miss = (found.x - x) * across_x + (found.y - y) * across_y
+    pull_x += streak.charge * miss * across_x
+    pull_y += streak.charge * miss * across_y
+  }
+
+  expect pull_x.hypot(pull_y) < 1e-9 and found.streak_count == 4
+}
+
+test "the most extreme streaks that are accepted give a finite direction" {
+  var a = through(-179.0, 179.0, 0.0, each(1e-50, 1e60))
+  var b = through(179.0, -179.0, each(0.001, 90.0), each(1e-50, 1e60))
+  a.ellipse.width = each(0.0, 0.2.nextafter(0.0))
+  b.ellipse.width = a.ellipse.width
+  finding =
+    find_direction([a, b], Selection { min_pixels: 2, max_roundness: 1.0, min_angle: 0.001 })
+  expect finding is :direction(found) and found.x.is_finite() and found.y.is_finite()
+}
+
+test "a selection that would let parallel or round streaks through is refused" {
+  selection = each(
+    Selection { ..default_selection, min_angle: 0.0 },
+    Selection { ..default_selection, min_angle: F64.nan() },
+    Selection { ..default_selection, min_angle: 91.0 },
+    Selection { ..default_selection, max_roundness: 1.1 },
+    Selection { ..default_selection, max_roundness: 0.0 },
+    Selection { ..default_selection, min_pixels: 1 },
+  )
+  expect find_direction([], selection) fails :bad_selection
+}
+
+test "a streak that can't have been measured is refused" {
+  var bad = through(0.0, 0.0, 70.0)
+  number = each(F64.nan(), F64.infinity(), -200.0, 1e300)
+  match each(0..6) {
+    0 => bad.ellipse.x = number
+    1 => bad.ellipse.y = number
+    2 => bad.ellipse.length = number
+    3 => bad.ellipse.width = number
+    4 => bad.ellipse.angle = number
+    else => bad.charge = number
+  }
+
+  expect find([none, through(0.0, 0.0, 20.0), bad]) fails :bad_streak(2)
+}
