@@ -1,0 +1,73 @@
+// Tests of the whole chain, from charges to a direction.
+
+import ./src/camera { Camera, Pixel }
+import ./src/cleaning { Thresholds, clean, default_thresholds }
+import ./src/direction { Finding, Selection, default_selection, find_direction }
+import ./src/honeycomb { Cell, cell, cells, hexagon, paint, spacing }
+import ./src/streaks { measure }
+
+// Takes a bright line of pixels from each telescope, with noise on every other pixel.
+fn observe(camera: Camera, lines: [List<Cell>]) -> Finding {
+  var charges =
+    lines.flat_map(line => cells(4).map(at => if line.has(at) { F32(30) } else { F32(3) }))
+  clean(camera, default_thresholds, edit charges, List.filled(charges.size, F32(0)))
+  find_direction(measure(camera, charges), default_selection)
+}
+
+const along_row: List<Cell> = [cell(-3, 0), cell(-2, 0), cell(-1, 0)]
+const along_diagonal: List<Cell> = [cell(1, -3), cell(1, -2), cell(1, -1)]
+
+test "two noisy images give the place that their streaks point to" {
+  expect observe(hexagon(4), [along_row, [], along_diagonal]) is :direction(found)
+    and (found.x - spacing).hypot(found.y) < 1e-12
+}
+
+test "a streak that reaches the edge gives no direction, even if the pixel there is broken" {
+  camera = hexagon(4, broken: each(List<Cell>(), [cell(-4, 0)]))
+  expect observe(camera, [along_row + [cell(-4, 0)], along_diagonal]) == :too_few_streaks
+}
+
+test "streaks along two rows give no direction" {
+  expect observe(hexagon(4), [along_row, [cell(-2, 2), cell(-1, 2), cell(0, 2)]])
+    == :nearly_parallel
+}
+
+test "a round flash gives no direction" {
+  expect observe(hexagon(4), [along_row, cells(1)]) == :too_few_streaks
+}
+
+// Checks that images with these charges in the camera's middle are never refused further on.
+fn expect_sound_finding(camera: Camera, images: [[F32; 7]]) {
+  var charges =
+    images.flat_map(image => paint(2, List.filled_by(7, at => (cells(1)[at], image[at]))))
+  thresholds = Thresholds { bright: F32.from_bits(1), dim: F32.from_bits(1), max_delay: 0.0 }
+  clean(camera, thresholds, edit charges, List.filled(charges.size, F32(0)))
+
+  selection = Selection { min_pixels: 2, max_roundness: 1.0, min_angle: 0.001 }
+  finding = find_direction(measure(camera, charges), selection)
+  expect if finding is :direction(found) {
+    found.x.is_finite() and found.y.is_finite()
+  } else {
+    true
+  }
+}
+
+test "any finite charges give a finite direction or none" (images: [[F32; 7]]) {
+  if images.all(image => image.all(charge => charge.is_finite())) {
+    expect_sound_finding(hexagon(2), images)
+  } else {
+    expect expect_sound_finding(hexagon(2), images) fails BadBatch.bad_charge(_)
+  }
+}
+
+test "so do the largest and smallest charges, on the largest and smallest cameras" {
+  scale = each(1e-100, 1.0, 280.0)
+  pixels = honeycomb.pixels(2).map(pixel => Pixel { x: pixel.x * scale, y: pixel.y * scale })
+  a = each(F32.max_value(), F32.from_bits(1))
+  b = each(F32.max_value(), F32.from_bits(1))
+  expect_sound_finding(Camera.new(pixels, spacing * scale), [
+    [a, 0, 0, b, 0, 0, a],
+    [0, 0, b, b, a, 0, 0],
+    [a; 7],
+  ])
+}
