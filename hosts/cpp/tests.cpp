@@ -1,6 +1,8 @@
 // Tests the built library from C++.
+#include <algorithm>
 #include <cstdio>
 #include <cstdlib>
+#include <thread>
 
 #include "showers.hpp"
 #include "simulation.hpp"
@@ -120,6 +122,44 @@ static void intersects_axes() {
          "streak 0 has a number that's out of range");
 }
 
+// Each telescope's batch goes through the same camera on a thread of its own.
+static void finds_a_simulated_source_on_four_threads() {
+  constexpr int events = 2000;
+  constexpr simulation::Point source = {-0.4, 0.7};
+  auto pixels = hexagon(26);
+  for (size_t at = 0; at < pixels.size(); at += 47) pixels[at].is_broken = true;
+  const showers::Camera camera(pixels, spacing);
+  auto batches = simulation::observe(pixels, source, events);
+
+  auto one_by_one = batches;
+  for (auto &batch : one_by_one) camera.clean(batch.charges, batch.times);
+
+  std::vector<std::vector<showers::StreakOrNone>> streaks(batches.size());
+  std::vector<std::thread> threads;
+  for (size_t at = 0; at < batches.size(); at++) {
+    threads.emplace_back([&, at] {
+      camera.clean(batches[at].charges, batches[at].times);
+      streaks[at] = camera.measure(batches[at].charges);
+    });
+  }
+  for (auto &thread : threads) thread.join();
+  for (size_t at = 0; at < batches.size(); at++) EXPECT(batches[at].charges == one_by_one[at].charges);
+
+  std::vector<double> errors;
+  for (int event = 0; event < events; event++) {
+    std::vector<showers::StreakOrNone> seen;
+    for (const auto &of_telescope : streaks) seen.push_back(of_telescope[event]);
+    auto finding = showers::find_direction(seen);
+    if (finding.kind != showers_Finding_direction) continue;
+    errors.push_back(std::hypot(finding.direction.x - source.x, finding.direction.y - source.y));
+  }
+
+  // Nearly all the events have a direction, and most of those are within a pixel of the source.
+  EXPECT(errors.size() > 0.9 * events);
+  std::ranges::sort(errors);
+  EXPECT(errors[errors.size() * 68 / 100] < spacing);
+}
+
 int main() {
   builds_a_camera();
   refuses_bad_geometry();
@@ -127,5 +167,6 @@ int main() {
   leaves_a_refused_batch_alone();
   measures_each_image();
   intersects_axes();
+  finds_a_simulated_source_on_four_threads();
   std::puts("The C++ tests passed.");
 }
