@@ -11,3 +11,7 @@ compile() {
 
 compile tests
 dist/tests
+
+compile pipeline
+dist/pipeline > dist/pipeline.txt
+grep -F 'Their mean is (0.5, -0.3), and the source is at (0.5, -0.3).' dist/pipeline.txt
