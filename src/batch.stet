@@ -60,9 +60,20 @@ pub fn count_images(camera: Camera, charges: [F32]) -> Size fails BadBatch {
 fn find_bad_charge(camera: Camera, charges: [F32]) -> Size? {
   require charges.size == camera.pixels.size
 
+  if are_all_finite(charges) { return none }
+
   for pixel, charge in charges {
     if not charge.is_finite() and not camera.pixels[pixel].is_broken { return pixel }
   }
 
   none
+}
+
+// This has no early exit, so that it can test many charges at once.
+simd fn are_all_finite(charges: [F32]) -> Bool {
+  claim result == every charge in charges { charge.is_finite() }
+
+  var any_bad: u32 = 0
+  for charge in charges { any_bad |= u32(not charge.is_finite()) }
+  any_bad == 0
 }
