@@ -126,11 +126,16 @@ fn find_edge(pixels: [Pixel], neighbors: [List<Size>]) -> List<Bool> {
   }
 
   claim covers_the_edge(pixels, neighbors, result)
+  claim terminates
 
   var is_on_edge = neighbors.map(around => around.size < hexagon_sides)
   loop {
+    decreases is_on_edge.count(is_on => not is_on)
+
+    spec inside = is_on_edge.count(is_on => not is_on)
     var has_grown = false
     for pixel, around in neighbors {
+      invariant is_on_edge.count(is_on => not is_on) + Int(has_grown) <= inside
       invariant has_grown or every done in 0..pixel {
         is_on_edge[done]
           or every other in neighbors[done] { not (is_on_edge[other] and pixels[other].is_broken) }
