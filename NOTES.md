@@ -13,4 +13,16 @@
 3. A broken pixel never supports a neighbor.
 4. A streak that's cut off by the camera's edge never has any part in a direction.
 5. Nearly parallel axes never produce a direction.
-6. A batch that's refused is left as it was, and bad numbers never crash the pipeline.
+6. A batch that's refused is left as it was, and a bad charge, time or setting never crashes the pipeline.
+
+## Other rules
+- A camera is refused unless it's a honeycomb: each pixel has one to six neighbors that are 0.8 to 1.2 spacings away, and no other pixel nearer than 1.5. Its x and y have to be within 90 degrees of the pointing.
+- Broken pixels are listed with the rest. A pixel that's left out makes a hole, and the hole's rim counts as an edge.
+- A broken pixel inside the camera doesn't cut a streak off, and its missing light isn't estimated.
+- One charge that isn't finite refuses its whole batch, unless that pixel is broken.
+- A time that isn't finite is accepted, and is close to no other. Times are subtracted as floats, so they should count from the event's trigger.
+- Thresholds have to be finite, with 0 < dim <= bright and 0 <= max_delay.
+- Measuring doesn't check that a batch was cleaned. It uses every working pixel whose charge is above zero.
+- Length and width are standard deviations, weighted by charge. An axis has no head or tail, and its angle is from -90 to 90.
+- A pair of axes counts by the square of the sine of their angle, times each streak's charge * (1 - width / length). The crossing may be outside the cameras' view.
+- A selection needs 2 <= min_pixels, 0 < max_roundness <= 1 and 0.001 <= min_angle <= 90. An event is refused if a streak has a number that no camera could have measured, even if that streak is cut off.

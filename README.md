@@ -1,3 +1,58 @@
 # showers
 
-A library that a C++ pipeline calls to clean air shower images, measure their streaks and find where each gamma ray came from. SPEC.md describes it, and NOTES.md has its rules.
+A library that a C++ pipeline calls to find where gamma rays came from. It cleans the noise out of a hexagonal camera's images, measures the streak in each, and intersects several telescopes' axes. It reads no files, and keeps nothing but each camera's geometry.
+
+## Try it
+    stet build --lib c showers.stet -o dist/c
+    c++ -std=c++20 -O2 -Idist/c hosts/cpp/pipeline.cpp dist/c/libshowers.a -pthread -o dist/pipeline
+    dist/pipeline 1000
+
+That simulates 1,000 events in four telescopes, and prints what it finds. For a library to ship, write `release` in place of `build`.
+
+## Call it
+Include hosts/cpp/showers.hpp, and link libshowers.a. Before C++20, use dist/c/showers.h directly. That header also documents each field.
+
+```cpp
+#include "showers.hpp"
+
+// Build one Camera for each telescope, and again when its broken pixels change:
+//     showers::Camera camera(pixels, 0.16);  // Each Pixel is {x, y, is_broken}.
+
+std::vector<showers::StreakOrNone> process(const showers::Camera &camera, std::span<float> charges,
+                                           std::span<const float> times) {
+  camera.clean(charges, times, {.bright = 10, .dim = 5, .max_delay = 2});
+  return camera.measure(charges);  // One for each image.
+}
+
+// `streaks` has one event's streak from each telescope.
+bool locate(std::span<const showers::StreakOrNone> streaks, double &x, double &y) {
+  auto finding = showers::find_direction(streaks);
+  if (finding.kind != showers_Finding_direction) return false;
+  x = finding.direction.x;
+  y = finding.direction.y;
+  return true;
+}
+```
+
+- **Positions are in degrees on the sky,** from where the telescopes all point, with the same x and y for every camera. So are the spacing between pixels, a streak's length, width and angle, and a direction.
+- **A batch** is any number of images from one camera, one after another, each with a float for every pixel. The times have the same layout, in memory of their own.
+- **The thresholds** above are the defaults, in photoelectrons and nanoseconds. Each includes its own value.
+- **A streak is cut off** if it has a pixel on the edge. That's any pixel with fewer than six neighbors, or beside a broken pixel that's itself on the edge.
+- **A direction** is the weighted mean of the points where pairs of axes cross. By default a streak needs 3 pixels and a width under 0.9 of its length, and axes under 10 degrees apart are nearly parallel. Pass a `Selection` to change those.
+- **Bad input** throws `showers::Refused`, with a message that says what's wrong. Several threads may use one camera at once.
+
+On one core, an event of four 1,027-pixel images takes about 17 microseconds. Building a camera compares every pair of pixels, which takes 4 ms for 2,000 of them and 10 s for 100,000.
+
+## What's proved
+- A pixel survives cleaning exactly if it works and is either bright, or dim and beside a working bright pixel that's close in time. So a broken pixel never supports a neighbor. "Beside" means within 1.2 spacings, by the positions that you gave.
+- A survivor keeps its charge bit for bit, and every other pixel becomes zero.
+- Cleaning accepts every batch that has whole images, a time for each charge, finite charges in its working pixels, and sensible thresholds. A batch that's refused isn't changed.
+- A streak is marked as cut off exactly if one of its pixels is on the edge, and the edge has at least the pixels that are described above.
+- An event has the very same finding as if its cut-off streaks had never been seen.
+- An event that's accepted has a direction exactly if two of its streaks are whole, pass the selection and aren't nearly parallel. The crossing of a nearly parallel pair is never worked out, so it's never averaged in.
+- No index or overflow can stop a call. The process still ends if memory runs out, or if a batch's charges overlap its times.
+
+## What's only tested
+- The numbers in a streak and in a direction, including the angles that decide what's parallel. They're compared with cases worked by hand, with other formulas and with a simulated source, but not with real telescope data.
+- Which geometries, selections and streaks are refused, and that the edge has no more pixels than it should.
+- The C++ wrapper, and use from several threads. test/hosts.sh builds and runs hosts/cpp/tests.cpp and the pipeline.
