@@ -44,6 +44,8 @@ pub type Camera {
       @neighbors[pixel].has(other) == are_beside(@pixels, @spacing, pixel, other)
     }
   }
+  // No neighbor is listed twice, which would hide that another is missing.
+  claim every around in @neighbors { is_rising(around) }
   claim covers_the_edge(@pixels, @neighbors, @is_on_edge)
 
 // Two different pixels are beside each other if their centers are at most 1.2 spacings apart.
@@ -52,6 +54,10 @@ pub spec fn are_beside(pixels: [Pixel], spacing: F64, a: Int, b: Int) -> Bool {
   dx = pixels[a].x - pixels[b].x
   dy = pixels[a].y - pixels[b].y
   dx * dx + dy * dy <= (1.2 * spacing) * (1.2 * spacing)
+}
+
+spec fn is_rising(list: [Size]) -> Bool {
+  every at in 1..list.size { list[at - 1] < list[at] }
 }
 
 // A pixel is on the edge if it lacks a neighbor. Light that leaves the camera over a broken part of
@@ -91,6 +97,7 @@ fn is_in_view(pixel: Pixel) -> Bool { pixel.x.abs() <= max_offset and pixel.y.ab
 
 fn find_neighbors(pixels: [Pixel], spacing: F64, pixel: Size) -> List<Size> fails BadGeometry {
   require pixel < pixels.size
+  claim if succeeds { is_rising(result) }
   claim if succeeds {
     every other in result { other < pixels.size }
   }
