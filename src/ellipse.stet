@@ -16,8 +16,28 @@ pub data Ellipse {
   angle: F64,
 }
 
+// The ellipse has the spots' Hillas parameters, bit for bit, with each spot weighted by its whole
+// charge. This pins the formulas down. It says nothing about how much they lose to rounding.
+pub spec fn is_ellipse_of(ellipse: Ellipse, spots: [Spot]) -> Bool {
+  first = spots.first() else return false
+  charge = spots.sum(spot => spot.charge)
+  x = first.x + spots.sum(spot => spot.charge * (spot.x - first.x)) / charge
+  y = first.y + spots.sum(spot => spot.charge * (spot.y - first.y)) / charge
+  xx = spots.sum(spot => spot.charge * ((spot.x - x) * (spot.x - x))) / charge
+  yy = spots.sum(spot => spot.charge * ((spot.y - y) * (spot.y - y))) / charge
+  xy = spots.sum(spot => spot.charge * ((spot.x - x) * (spot.y - y))) / charge
+  half_gap = ((xx - yy) / 2.0).hypot(xy)
+
+  identical(ellipse.x, x)
+    and identical(ellipse.y, y)
+    and identical(ellipse.length, ((xx + yy) / 2.0 + half_gap).sqrt())
+    and identical(ellipse.width, max((xx + yy) / 2.0 - half_gap, 0.0).sqrt())
+    and identical(ellipse.angle, (2.0 * xy).atan2(xx - yy).to_degrees() / 2.0)
+}
+
 pub fn fit(spots: [Spot]) -> Ellipse {
   require not spots.is_empty()
+  claim is_ellipse_of(result, spots)
 
   // Measuring from one of the spots gives a lone spot a size of exactly zero.
   origin = spots[0]
@@ -43,8 +63,16 @@ pub fn fit(spots: [Spot]) -> Ellipse {
 
 // Returns the mean of a value over the spots, weighted by their charges.
 fn mean(spots: [Spot], value: fn(Spot) -> F64) -> F64 {
+  claim identical(
+    result,
+    spots.sum(spot => spot.charge * value(spot)) / spots.sum(spot => spot.charge),
+  )
+
   var total = 0.0, charge = 0.0
-  for spot in spots {
+  for at, spot in spots {
+    invariant identical(total, spots[..at].sum(done => done.charge * value(done)))
+    invariant identical(charge, spots[..at].sum(done => done.charge))
+
     total += spot.charge * value(spot)
     charge += spot.charge
   }

@@ -14,6 +14,12 @@ test "the center and the length are weighted by charge" {
   expect ellipse == Ellipse { x: 1.0, y: 2.0, length: 3.0, width: 0.0, angle: 0.0 }
 }
 
+test "a bright spot counts by its whole charge" {
+  faint = each(0.001, 1.0, 5000.0, 1e30)
+  ellipse = fit([spot(0.0, 2.0, faint * 9999.0), spot(10.0, 2.0, faint)])
+  expect is_near(ellipse.x, 0.001) and is_near(ellipse.length, 0.001 * 9999.0.sqrt())
+}
+
 test "the corners of an upright rectangle give its half sides" {
   ellipse = fit([spot(0.0, 0.0), spot(2.0, 0.0), spot(0.0, 6.0), spot(2.0, 6.0)])
   expect ellipse == Ellipse { x: 1.0, y: 3.0, length: 3.0, width: 1.0, angle: 90.0 }
@@ -54,5 +60,17 @@ test "the length is the greatest spread in any direction, and the width is the l
   expect is_near(spread(spots, ellipse.angle + 90.0), ellipse.width)
   for angle in 0..180 by 15 {
     expect ellipse.width - 1e-9 <= spread(spots, F64(angle)) <= ellipse.length + 1e-9
+  }
+}
+
+// Scaling by a power of two rounds nothing, so the two ellipses are exactly equal.
+test "an ellipse doesn't depend on the unit of charge" (seed: u32) {
+  var rng = random.new(seed), spots = List<Spot>()
+  for _ in 0..6 {
+    spots.push(spot(rng.float(), rng.float(), 10.0.pow(rng.float() * 5.0)))
+  }
+
+  for power in [-100, -10, 10, 100] {
+    expect fit(spots.map(it => spot(it.x, it.y, it.charge * 2.0.powi(power)))) == fit(spots)
   }
 }
