@@ -2,7 +2,7 @@
 
 import ./batch { BadBatch, count_images, image_of, is_readable }
 import ./camera { Camera }
-import ./ellipse { Ellipse, Spot }
+import ./ellipse { Ellipse, Spot, is_ellipse_of }
 
 pub data Streak {
   ellipse: Ellipse,
@@ -32,15 +32,31 @@ export fn measure(camera: Camera, charges: [F32]) -> List<Streak?> fails BadBatc
   streaks
 }
 
-// There's a streak exactly if a pixel is lit, and it's cut off exactly if one on the edge is.
+// There's a streak exactly if a pixel is lit, and it's cut off exactly if one on the edge is. Its
+// numbers come from all the lit pixels, and from no others.
 spec fn describes(streak: Streak?, camera: Camera, charges: [F32]) -> Bool {
+  spots = lit_spots(camera, charges, charges.size)
   charges.size == camera.pixels.size and match streak {
     none => not any pixel in 0..charges.size { is_lit(camera, charges, pixel) }
     some(found) => (any pixel in 0..charges.size { is_lit(camera, charges, pixel) })
+      and found.pixel_count
+        == range_list(0, charges.size).count(pixel => is_lit(camera, charges, pixel))
+      and identical(found.charge, spots.sum(spot => spot.charge))
+      and is_ellipse_of(found.ellipse, spots)
       and found.is_cut_off == any pixel in 0..charges.size {
         is_lit(camera, charges, pixel) and camera.is_on_edge[pixel]
       }
   }
+}
+
+// Returns the position and the exact charge of each lit pixel before `end`.
+spec fn lit_spots(camera: Camera, charges: [F32], end: Int) -> [Spot] {
+  if end <= 0 { return [] }
+
+  last = end - 1
+  earlier = lit_spots(camera, charges, last)
+  if not is_lit(camera, charges, last) { return earlier }
+  earlier + [Spot { x: camera.pixels[last].x, y: camera.pixels[last].y, charge: charges[last] }]
 }
 
 spec fn is_lit(camera: Camera, charges: [F32], pixel: Int) -> Bool {
@@ -57,6 +73,9 @@ fn measure_image(camera: Camera, charges: [F32], edit spots: List<Spot>) -> Stre
   spots.clear()
   var is_cut_off = false
   for at, charge in charges {
+    invariant identical(spots, lit_spots(camera, charges, at))
+    invariant spots.size == range_list(0, at).count(pixel => is_lit(camera, charges, pixel))
+
     if charge > 0.0 and not camera.pixels[at].is_broken {
       spots.push(Spot { x: camera.pixels[at].x, y: camera.pixels[at].y, charge })
       if camera.is_on_edge[at] { is_cut_off = true }
