@@ -49,9 +49,11 @@ export fn find_direction(streaks: [Streak?], selection: Selection) -> Finding fa
   // No selection can turn off the rule about parallel axes.
   claim if succeeds { selection.min_angle >= 0.001 }
   claim if succeeds {
-    (result is :direction(_)) == any i in 0..streaks.size {
-      any j in 0..i { can_intersect(streaks[i], streaks[j], selection) }
-    }
+    (result is :direction(_)) == has_usable_pair(streaks, selection)
+  }
+
+  claim if succeeds {
+    is_finding_of(result, weighted_axes(streaks, selection), selection.min_angle)
   }
 
   if not selection.is_valid() { fail :bad_selection }
@@ -75,6 +77,12 @@ pub proof fn cut_off_streak_has_no_part(seen: [Streak?], without: [Streak?], sel
   }
 }
 
+spec fn has_usable_pair(streaks: [Streak?], selection: Selection) -> Bool {
+  any i in 0..streaks.size {
+    any j in 0..i { can_intersect(streaks[i], streaks[j], selection) }
+  }
+}
+
 // Both streaks are whole and can be trusted, and their axes are apart whichever way each one runs.
 spec fn can_intersect(a: Streak?, b: Streak?, selection: Selection) -> Bool {
   a is some(first)
@@ -90,8 +98,72 @@ spec fn is_trusted(streak: Streak, selection: Selection) -> Bool {
     and streak.ellipse.width < selection.max_roundness * streak.ellipse.length
 }
 
+spec fn has_pair_apart(axes: [Axis], min_angle: F64) -> Bool {
+  any i in 0..axes.size {
+    any j in 0..i { are_apart(axes[i].angle, axes[j].angle, min_angle) }
+  }
+}
+
 spec fn are_apart(a: F64, b: F64, min_angle: F64) -> Bool {
   (a - b).abs() >= min_angle and 180.0 - (a - b).abs() >= min_angle
+}
+
+// Returns the axis of each streak that's trusted.
+spec fn weighted_axes(streaks: [Streak?], selection: Selection) -> [Axis] {
+  streaks.filter_map(seen => weighted_axis(seen, selection))
+}
+
+// An axis counts by its streak's whole charge.
+spec fn weighted_axis(seen: Streak?, selection: Selection) -> Axis? {
+  streak = seen else return none
+  if not is_trusted(streak, selection) { return none }
+
+  Ellipse { x, y, length, width, angle } = streak.ellipse
+  Axis { x, y, angle, weight: streak.charge * (1.0 - width / length) }
+}
+
+// A direction is the weighted mean of the crossings, bit for bit. This pins the formulas down. It
+// says nothing about how much they lose to rounding.
+spec fn is_finding_of(finding: Finding, axes: [Axis], min_angle: F64) -> Bool {
+  sums = sum_crossings(axes, min_angle, axes.size, 0)
+  match finding {
+    :too_few_streaks => axes.size < 2
+    :nearly_parallel => axes.size >= 2
+    :direction(found) => found.streak_count == axes.size
+      and identical(found.x, sums.x / sums.weight)
+      and identical(found.y, sums.y / sums.weight)
+  }
+}
+
+spec data Sums { x: F64, y: F64, weight: F64 }
+
+// Adds up the crossings of all the pairs among the first `i` axes, and then those of axis `i` with
+// the first `j`. A pair that's nearly parallel adds nothing.
+spec fn sum_crossings(axes: [Axis], min_angle: F64, i: Int, j: Int) -> Sums {
+  decreases (max(i, 0), max(j, 0))
+
+  if i <= 0 { return Sums { x: 0.0, y: 0.0, weight: 0.0 } }
+  if j <= 0 { return sum_crossings(axes, min_angle, i - 1, i - 1) }
+
+  sums = sum_crossings(axes, min_angle, i, j - 1)
+  if j <= i < axes.size and are_apart(axes[i].angle, axes[j - 1].angle, min_angle) {
+    with_crossing(sums, axes[i], axes[j - 1])
+  } else {
+    sums
+  }
+}
+
+spec fn with_crossing(sums: Sums, a: Axis, b: Axis) -> Sums {
+  (a_cos, a_sin) = (a.angle.to_radians().cos(), a.angle.to_radians().sin())
+  (b_cos, b_sin) = (b.angle.to_radians().cos(), b.angle.to_radians().sin())
+  sine = a_cos * b_sin - a_sin * b_cos
+  along_a = ((b.x - a.x) * b_sin - (b.y - a.y) * b_cos) / sine
+  weight = a.weight * b.weight * sine * sine
+  Sums {
+    x: sums.x + weight * (a.x + along_a * a_cos),
+    y: sums.y + weight * (a.y + along_a * a_sin),
+    weight: sums.weight + weight,
+  }
 }
 
 fn Selection.is_valid(self) -> Bool {
@@ -112,10 +184,15 @@ fn is_plausible(streak: Streak) -> Bool {
 data Axis { x: F64, y: F64, angle: F64, weight: F64 }
 
 fn trusted_axes(streaks: [Streak?], selection: Selection) -> List<Axis> {
+  claim identical(result, weighted_axes(streaks, selection))
+  claim has_pair_apart(result, selection.min_angle) == has_usable_pair(streaks, selection)
+
   streaks.filter_map(seen => selection.axis_of(seen))
 }
 
 fn Selection.axis_of(self, seen: Streak?) -> Axis? {
+  claim identical(result, weighted_axis(seen, self))
+
   streak = try seen
   Ellipse { x, y, length, width, angle } = streak.ellipse
   if streak.is_cut_off or streak.pixel_count < @min_pixels { return none }
@@ -127,9 +204,8 @@ fn Selection.axis_of(self, seen: Streak?) -> Axis? {
 
 // Averages the crossing points of all the pairs that aren't nearly parallel.
 fn intersect(axes: [Axis], min_angle: F64) -> Finding {
-  claim (result is :direction(_)) == any i in 0..axes.size {
-    any j in 0..i { are_apart(axes[i].angle, axes[j].angle, min_angle) }
-  }
+  claim (result is :direction(_)) == has_pair_apart(axes, min_angle)
+  claim is_finding_of(result, axes, min_angle)
 
   // A nearly parallel pair isn't averaged in, even if other pairs give a direction.
   claim before crossing(a, b) { are_apart(a.angle, b.angle, min_angle) }
@@ -138,7 +214,11 @@ fn intersect(axes: [Axis], min_angle: F64) -> Finding {
 
   var x = 0.0, y = 0.0, weight = 0.0, has_crossing = false
   for at, a in axes {
-    for b in axes[..at] {
+    invariant identical(Sums { x, y, weight }, sum_crossings(axes, min_angle, at, 0))
+
+    for other, b in axes[..at] {
+      invariant identical(Sums { x, y, weight }, sum_crossings(axes, min_angle, at, other))
+
       between = (a.angle - b.angle).abs()
       if not (between >= min_angle and 180.0 - between >= min_angle) { continue }
 

@@ -69,6 +69,16 @@ test "two parallel axes each still cross a third, and the better one counts more
   expect is_at(find([through(0.0, 0.0, 0.0), wide, upright]), 0.0, 0.25, 3)
 }
 
+test "a bright streak's axis counts by its whole charge" {
+  faint = each(1e-6, 50.0, 20_000.0, 1e30)
+  seen: List<Streak?> = [
+    through(0.0, 0.0, 0.0, faint),
+    through(0.0, 1.0, 0.0, faint * 999.0),
+    through(0.0, 0.0, 90.0),
+  ]
+  expect is_at(find(seen), 0.0, 0.999, 3)
+}
+
 test "the crossing of a nearly parallel pair is never averaged in" {
   // The first two cross 11 degrees away, and meet the third at (0, -1) and (0, 1).
   seen: List<Streak?> = [
@@ -99,6 +109,51 @@ test "the direction is the point that's nearest to all the axes" (seed: u32) {
   }
 
   expect pull_x.hypot(pull_y) < 1e-9 and found.streak_count == 4
+}
+
+// This finds each crossing from the lines' equations, and tells parallel axes by their sine.
+fn plain_direction(streaks: [Streak]) -> (F64, F64)? {
+  lines = streaks.map(streak => {
+    Ellipse { x, y, length, width, angle } = streak.ellipse
+    (a, b) = (-angle.to_radians().sin(), angle.to_radians().cos())
+    (a, b, a * x + b * y, streak.charge * (length - width) / length)
+  })
+
+  var x = 0.0, y = 0.0, total = 0.0
+  for (a1, b1, c1, weight1) in lines {
+    for (a2, b2, c2, weight2) in lines {
+      sine = a1 * b2 - a2 * b1
+      if sine < 10.0.to_radians().sin() { continue }
+
+      x += weight1 * weight2 * sine * (c1 * b2 - c2 * b1)
+      y += weight1 * weight2 * sine * (a1 * c2 - a2 * c1)
+      total += weight1 * weight2 * sine * sine
+    }
+  }
+
+  if total == 0.0 { none } else { (x / total, y / total) }
+}
+
+test "an event of any size and brightness has the plain model's direction" (seed: u32) {
+  var rng = random.new(seed), seen = List<Streak?>(), trusted = List<Streak>()
+  for _ in 0..rng.below(each(6, 100)) {
+    charge = 10.0.pow(rng.float() * 6.0)
+    var streak = through(rng.float(), rng.float(), rng.float() * 180.0 - 90.0, charge)
+    streak.ellipse.width = rng.float() * 0.2
+    streak.pixel_count = 1 + rng.below(12)
+    streak.is_cut_off = rng.below(5) == 0
+    seen.push(streak)
+    if rng.below(4) == 0 { seen.push(none) }
+    if streak.ellipse.width < 0.18 and streak.pixel_count > 2 and not streak.is_cut_off {
+      trusted.push(streak)
+    }
+  }
+
+  if plain_direction(trusted) is some((x, y)) {
+    expect is_at(find(seen), x, y, trusted.size)
+  } else {
+    expect find(seen) == if trusted.size < 2 { :too_few_streaks } else { :nearly_parallel }
+  }
 }
 
 test "the most extreme streaks that are accepted give a finite direction" {
