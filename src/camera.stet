@@ -50,10 +50,47 @@ pub type Camera {
 
 // Two different pixels are beside each other if their centers are at most 1.2 spacings apart.
 pub spec fn are_beside(pixels: [Pixel], spacing: F64, a: Int, b: Int) -> Bool {
-  if a == b or not 0 <= a < pixels.size or not 0 <= b < pixels.size { return false }
-  dx = pixels[a].x - pixels[b].x
-  dy = pixels[a].y - pixels[b].y
-  dx * dx + dy * dy <= (1.2 * spacing) * (1.2 * spacing)
+  a != b
+    and 0 <= a < pixels.size
+    and 0 <= b < pixels.size
+    and squared_distance(pixels[a], pixels[b]) <= (1.2 * spacing) * (1.2 * spacing)
+}
+
+spec fn squared_distance(a: Pixel, b: Pixel) -> F64 {
+  (a.x - b.x) * (a.x - b.x) + (a.y - b.y) * (a.y - b.y)
+}
+
+spec fn neighbor_count(pixels: [Pixel], spacing: F64, pixel: Int) -> Int {
+  range_list(0, pixels.size).count(other => are_beside(pixels, spacing, pixel, other))
+}
+
+// The geometries that are accepted. These specs write each limit out, so that it can't move with
+// the code's constant.
+spec fn is_honeycomb(pixels: [Pixel], spacing: F64) -> Bool {
+  pixels.size > 0 and 0.0 < spacing <= 90.0 and every at, pixel in pixels {
+    pixel.x.abs() <= 90.0 and pixel.y.abs() <= 90.0 and fits_in(pixels, spacing, at)
+  }
+}
+
+// A pixel has one to six neighbors, and no other pixel is at a distance that a honeycomb lacks.
+spec fn fits_in(pixels: [Pixel], spacing: F64, pixel: Int) -> Bool {
+  0 <= pixel < pixels.size
+    and 1 <= neighbor_count(pixels, spacing, pixel) <= 6
+    and every other in 0..pixels.size {
+      other == pixel or not is_misplaced(pixels, spacing, pixel, other)
+    }
+}
+
+// A neighbor is misplaced within 0.8 spacings, and any other pixel nearer than 1.5.
+spec fn is_misplaced(pixels: [Pixel], spacing: F64, pixel: Int, other: Int) -> Bool {
+  if not 0 <= pixel < pixels.size or not 0 <= other < pixels.size { return false }
+
+  apart = squared_distance(pixels[pixel], pixels[other])
+  if are_beside(pixels, spacing, pixel, other) {
+    apart <= (0.8 * spacing) * (0.8 * spacing)
+  } else {
+    apart < (1.5 * spacing) * (1.5 * spacing)
+  }
 }
 
 spec fn is_rising(list: [Size]) -> Bool {
@@ -76,6 +113,7 @@ spec fn covers_the_edge(pixels: [Pixel], neighbors: [List<Size>], is_on_edge: [B
 // Builds a camera from its pixels, in the order that its images list them. `spacing` is the
 // distance between the centers of two neighbors, in degrees.
 export fn Camera.new(pixels: [Pixel], spacing: F64) -> Camera fails BadGeometry {
+  claim succeeds == is_honeycomb(pixels, spacing)
   claim if succeeds {
     identical(result.pixels, pixels) and identical(result.spacing, spacing)
   }
@@ -97,6 +135,8 @@ fn is_in_view(pixel: Pixel) -> Bool { pixel.x.abs() <= max_offset and pixel.y.ab
 
 fn find_neighbors(pixels: [Pixel], spacing: F64, pixel: Size) -> List<Size> fails BadGeometry {
   require pixel < pixels.size
+  claim succeeds == fits_in(pixels, spacing, pixel)
+  claim if succeeds { result.size == neighbor_count(pixels, spacing, pixel) }
   claim if succeeds { is_rising(result) }
   claim if succeeds {
     every other in result { other < pixels.size }
@@ -110,6 +150,9 @@ fn find_neighbors(pixels: [Pixel], spacing: F64, pixel: Size) -> List<Size> fail
 
   var found = List<Size>()
   for other in 0..pixels.size {
+    invariant found.size
+      == range_list(0, other).count(done => are_beside(pixels, spacing, pixel, done))
+
     if other == pixel { continue }
 
     apart = squared(pixels[pixel].x - pixels[other].x) + squared(pixels[pixel].y - pixels[other].y)

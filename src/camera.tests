@@ -49,6 +49,32 @@ test "a spacing that doesn't fit the positions is refused" {
   expect Camera.new(honeycomb.pixels(2), each(0.042, 0.12, 0.21, 42.0)) fails :off_the_honeycomb(0)
 }
 
+// Builds a camera whose spacing is one degree, from a row of pixels.
+fn row(xs: [F64]) -> Camera { Camera.new(xs.map(x => Pixel { x, y: 0.0 }), 1.0) }
+
+test "a neighbor is more than 0.8 spacings away, and at most 1.2" {
+  expect row([0.0, each(0.8000001, 1.2)]).neighbors == [[1], [0]]
+  expect row([0.0, each(0.8, 1.2000001)]) fails :off_the_honeycomb(0)
+}
+
+test "any other pixel is at least 1.5 spacings away" {
+  expect row([-1.0, 0.0, 1.5, 2.5]).neighbors == [[1], [0], [3], [2]]
+  expect row([-1.0, 0.0, each(1.2000001, 1.4999999), 2.4]) fails :off_the_honeycomb(1)
+}
+
+test "a camera may reach 90 degrees from the pointing, and no further" {
+  side = each(90.0, -90.0)
+  corner = Pixel { x: side, y: side }
+  expect Camera.new([corner, Pixel { x: 0.0, y: side }], 90.0) succeeds
+  expect Camera.new([corner, Pixel { x: 0.0, y: side }], 90.000001) fails :bad_spacing
+  expect Camera.new([corner, Pixel { x: 0.0, y: side * 1.000001 }], 90.0) fails :bad_position(1)
+}
+
+test "a spacing so small that its square is zero is refused" {
+  pixels = [Pixel { x: 0.0, y: 0.0 }, Pixel { x: each(0.0, 1e-200), y: 0.0 }]
+  expect Camera.new(pixels, 1e-200) fails :off_the_honeycomb(0)
+}
+
 test "a pixel that's listed twice is refused" {
   pixels = honeycomb.pixels(1)
   expect Camera.new(pixels + [pixels[0]], 0.16) fails :off_the_honeycomb(0)
