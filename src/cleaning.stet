@@ -16,6 +16,11 @@ pub data Thresholds {
 // The usual two levels for a camera like H.E.S.S.'s, in photoelectrons, and a delay in nanoseconds.
 export const default_thresholds = Thresholds { bright: 10.0, dim: 5.0, max_delay: 2.0 }
 
+// README.md gives these, and a pipeline that relies on them would change with them.
+pub proof fn default_thresholds_are_as_documented() {
+  claim default_thresholds == Thresholds { bright: 10.0, dim: 5.0, max_delay: 2.0 }
+}
+
 // Zeroes every charge in a batch, except those of working pixels that are bright, or that are dim
 // and beside a working bright pixel whose time is close. `times` is laid out as `charges` is, and a
 // time that isn't finite is close to no other. A batch that's refused isn't changed.

@@ -2,7 +2,7 @@
 // so it's where their axes cross.
 
 import ./ellipse { Ellipse }
-import ./streaks { Streak }
+import ./streaks { Streak, could_be_measured }
 
 // Says which axes can be trusted.
 pub data Selection {
@@ -16,6 +16,11 @@ pub data Selection {
 }
 
 export const default_selection = Selection { min_pixels: 3, max_roundness: 0.9, min_angle: 10.0 }
+
+// README.md gives these, and a pipeline that relies on them would change with them.
+pub proof fn default_selection_is_as_documented() {
+  claim default_selection == Selection { min_pixels: 3, max_roundness: 0.9, min_angle: 10.0 }
+}
 
 // x and y are in degrees, as a pixel's are. `streak_count` is how many streaks were trusted.
 pub data Direction { x: F64, y: F64, streak_count: Int }
@@ -41,10 +46,7 @@ const least_angle = 0.001
 // Finds the direction of one event, from the streak that each telescope measured, if it saw one.
 // The telescopes have to point the same way, with their cameras' x and y lined up.
 export fn find_direction(streaks: [Streak?], selection: Selection) -> Finding fails BadEvent {
-  claim succeeds
-    == (selection.is_valid() and every seen in streaks {
-      if seen is some(streak) { is_plausible(streak) }
-    })
+  claim succeeds == (makes_sense(selection) and every seen in streaks { could_be_measured(seen) })
 
   // No selection can turn off the rule about parallel axes.
   claim if succeeds { selection.min_angle >= 0.001 }
@@ -75,6 +77,11 @@ pub proof fn cut_off_streak_has_no_part(seen: [Streak?], without: [Streak?], sel
   claim if find_direction(seen, selection) returns finding {
     identical(find_direction(without, selection), finding)
   }
+}
+
+spec fn makes_sense(selection: Selection) -> Bool {
+  Selection { min_pixels, max_roundness, min_angle } = selection
+  2 <= min_pixels and 0.0 < max_roundness <= 1.0 and 0.001 <= min_angle <= 90.0
 }
 
 spec fn has_usable_pair(streaks: [Streak?], selection: Selection) -> Bool {

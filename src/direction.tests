@@ -45,6 +45,17 @@ test "a streak that's cut off, tiny or round is left out" {
   expect is_at(find([through(0.0, 0.0, 20.0), bad, through(0.0, 0.0, 70.0)]), 0.0, 0.0, 2)
 }
 
+test "by default a streak needs 3 pixels, and a width under 0.9 of its length" {
+  var least = through(0.0, 0.0, 70.0)
+  least.pixel_count = 3
+  least.ellipse.length = 1.0
+  least.ellipse.width = 0.9.nextafter(0.0)
+  expect is_at(find([through(0.0, 0.0, 20.0), least]), 0.0, 0.0, 2)
+
+  if each(true, false) { least.pixel_count = 2 } else { least.ellipse.width = 0.9 }
+  expect find([through(0.0, 0.0, 20.0), least]) == :too_few_streaks
+}
+
 test "axes under 10 degrees apart are nearly parallel, even across the vertical" {
   (a, b) = each((30.0, 30.0), (30.0, 39.99), (-4.0, 4.0), (88.0, -88.0), (90.0, -90.0))
   expect find([through(0.0, 0.0, a), through(0.1, 0.2, b)]) == :nearly_parallel
@@ -176,6 +187,17 @@ test "a selection that would let parallel or round streaks through is refused" {
     Selection { ..default_selection, min_pixels: 1 },
   )
   expect find_direction([], selection) fails :bad_selection
+}
+
+test "a selection's limits include their ends, and nothing beyond" {
+  (end, beyond) = each((0.001, 0.001.nextafter(0.0)), (90.0, 90.0.nextafter(91.0)))
+  selection = Selection { min_pixels: 2, max_roundness: 1.0, min_angle: end }
+  expect find_direction([], selection) == :too_few_streaks
+  expect find_direction([], Selection { ..selection, min_angle: beyond }) fails :bad_selection
+  expect find_direction([], Selection {
+    ..selection,
+    max_roundness: 1.0.nextafter(2.0),
+  }) fails :bad_selection
 }
 
 test "a streak that can't have been measured is refused" {

@@ -13,6 +13,17 @@ pub data Streak {
   is_cut_off: Bool,
 }
 
+// What a telescope saw is nothing, or a streak whose numbers are in the ranges that a camera gives.
+pub spec fn could_be_measured(seen: Streak?) -> Bool {
+  streak = seen else return true
+  Ellipse { x, y, length, width, angle } = streak.ellipse
+  x.abs() <= 180.0
+    and y.abs() <= 180.0
+    and 0.0 <= width <= length <= 180.0
+    and angle.abs() <= 90.0
+    and 1e-50 <= streak.charge <= 1e60
+}
+
 // Returns the streak in each image of a cleaned batch, or none for an image that's dark. A streak
 // is made of all the working pixels whose charge is above zero.
 export fn measure(camera: Camera, charges: [F32]) -> List<Streak?> fails BadBatch {
