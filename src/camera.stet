@@ -1,5 +1,7 @@
 // A camera's honeycomb of pixels: where they are, which of them touch, and which are on its edge.
 
+part edge_lemmas
+
 // x and y are the pixel's center on the sky, in degrees from where the telescopes point.
 pub data Pixel { x: F64, y: F64, is_broken: Bool = false }
 
@@ -47,6 +49,7 @@ pub type Camera {
   // No neighbor is listed twice, which would hide that another is missing.
   claim every around in @neighbors { is_rising(around) }
   claim covers_the_edge(@pixels, @neighbors, @is_on_edge)
+  claim every pixel, is_on in @is_on_edge { is_on == is_edge_pixel(@pixels, @spacing, pixel) }
 
 // Two different pixels are beside each other if their centers are at most 1.2 spacings apart.
 pub spec fn are_beside(pixels: [Pixel], spacing: F64, a: Int, b: Int) -> Bool {
@@ -99,6 +102,37 @@ spec fn is_rising(list: [Size]) -> Bool {
 
 // A pixel is on the edge if it lacks a neighbor. Light that leaves the camera over a broken part of
 // the edge isn't seen there, so the edge also takes in the pixels behind that part.
+pub spec fn is_edge_pixel(pixels: [Pixel], spacing: F64, pixel: Int) -> Bool {
+  any crack: Crack { leads_out(pixels, spacing, pixel, crack.length) }
+}
+
+// A chain of broken pixels. It's a spec type so that its length has no limit.
+spec data Crack { length: Int }
+
+// The pixel lacks a neighbor, or a chain of at most `length` broken pixels runs from beside it and
+// ends with one that does.
+spec fn leads_out(pixels: [Pixel], spacing: F64, pixel: Int, length: Int) -> Bool {
+  decreases max(length, 0)
+
+  neighbor_count(pixels, spacing, pixel) < 6
+    or (length > 0 and any other in 0..pixels.size {
+      are_beside(pixels, spacing, pixel, other)
+        and pixels[other].is_broken
+        and leads_out(pixels, spacing, other, length - 1)
+    })
+}
+
+spec fn are_neighbors(pixels: [Pixel], spacing: F64, neighbors: [List<Size>]) -> Bool {
+  neighbors.size == pixels.size and every pixel, around in neighbors {
+    around.size == neighbor_count(pixels, spacing, pixel)
+      and (every other in around { other < pixels.size })
+      and every other in 0..pixels.size {
+        around.has(other) == are_beside(pixels, spacing, pixel, other)
+      }
+  }
+}
+
+// No pixel is left that should be added to the edge.
 spec fn covers_the_edge(pixels: [Pixel], neighbors: [List<Size>], is_on_edge: [Bool]) -> Bool {
   neighbors.size == pixels.size
     and is_on_edge.size == pixels.size
@@ -124,7 +158,7 @@ export fn Camera.new(pixels: [Pixel], spacing: F64) -> Camera fails BadGeometry 
 
   var neighbors = List<List<Size>>()
   for pixel in 0..pixels.size { neighbors.push(find_neighbors(pixels, spacing, pixel)) }
-  is_on_edge = find_edge(pixels, neighbors)
+  is_on_edge = find_edge(pixels, spacing, neighbors)
   Camera { pixels, spacing, neighbors, is_on_edge }
 }
 
@@ -169,23 +203,34 @@ fn find_neighbors(pixels: [Pixel], spacing: F64, pixel: Size) -> List<Size> fail
   found
 }
 
-fn find_edge(pixels: [Pixel], neighbors: [List<Size>]) -> List<Bool> {
-  proved require neighbors.size == pixels.size
-  proved require every around in neighbors {
-    every other in around { other < pixels.size }
-  }
-
+// Only the claims use `_spacing`.
+fn find_edge(pixels: [Pixel], _spacing: F64, neighbors: [List<Size>]) -> List<Bool> {
+  proved require are_neighbors(pixels, _spacing, neighbors)
   claim covers_the_edge(pixels, neighbors, result)
+  claim every pixel, is_on in result { is_on == is_edge_pixel(pixels, _spacing, pixel) }
   claim terminates
 
   var is_on_edge = neighbors.map(around => around.size < hexagon_sides)
+  prove every pixel, is_on in is_on_edge {
+    if is_on { is_edge_pixel(pixels, _spacing, pixel) }
+  } by {
+    crack_reaches_edge(pixels, _spacing, pixel, Crack { length: 0 })
+  }
+
   loop {
     decreases is_on_edge.count(is_on => not is_on)
+    invariant every at, is_on in is_on_edge {
+      if is_on { is_edge_pixel(pixels, _spacing, at) }
+    }
 
     spec inside = is_on_edge.count(is_on => not is_on)
     var has_grown = false
     for pixel, around in neighbors {
       invariant is_on_edge.count(is_on => not is_on) + Int(has_grown) <= inside
+      invariant every at, is_on in is_on_edge {
+        if is_on { is_edge_pixel(pixels, _spacing, at) }
+      }
+
       invariant has_grown or every done in 0..pixel {
         is_on_edge[done]
           or every other in neighbors[done] { not (is_on_edge[other] and pixels[other].is_broken) }
@@ -193,12 +238,23 @@ fn find_edge(pixels: [Pixel], neighbors: [List<Size>]) -> List<Bool> {
 
       if not is_on_edge[pixel]
           and around.any(other => is_on_edge[other] and pixels[other].is_broken) {
+        prove every other in around {
+          if is_on_edge[other] and pixels[other].is_broken {
+            is_edge_pixel(pixels, _spacing, pixel)
+          }
+        } by {
+          edge_spreads(pixels, _spacing, pixel, other)
+        }
+
         is_on_edge[pixel] = true
         has_grown = true
       }
     }
 
-    if not has_grown { return is_on_edge }
+    if not has_grown {
+      proof edge_is_covered(pixels, _spacing, neighbors, is_on_edge)
+      return is_on_edge
+    }
   }
 }
 

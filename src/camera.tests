@@ -125,3 +125,25 @@ test "a hole in the honeycomb has an edge" {
   pixels = honeycomb.pixels(3).filter(pixel => pixel.x != 0.0 or pixel.y != 0.0)
   expect Camera.new(pixels, honeycomb.spacing).is_on_edge.count(is_on => is_on) == 18 + 6
 }
+
+// The model lets the outside flow in through broken pixels. The edge is whatever it touches.
+test "the edge is what the outside touches, for any holes and broken pixels" (seed: u32) {
+  var rng = random.new(seed), grid = List<honeycomb.Cell>(), pixels = List<Pixel>()
+  holes = List.filled_by(2, _ => cell(rng.below(5) - 2, rng.below(5) - 2))
+  for at, pixel in honeycomb.pixels(5) {
+    if holes.has(cells(5)[at]) { continue }
+    grid.push(cells(5)[at])
+    pixels.push(Pixel { ..pixel, is_broken: rng.below(3) == 0 })
+  }
+
+  var outside = cells(6).filter(at => not grid.has(at)), is_touched = List.filled(grid.size, false)
+  while outside.pop() is some(here) {
+    for at, there in grid {
+      if is_touched[at] or steps(here, there) != 1 { continue }
+      is_touched[at] = true
+      if pixels[at].is_broken { outside.push(there) }
+    }
+  }
+
+  expect Camera.new(pixels, honeycomb.spacing).is_on_edge == is_touched
+}
