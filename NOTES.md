@@ -5,6 +5,7 @@
 - **Can an image hold several streaks?** Here it can't: all of an image's survivors make one ellipse, even if they lie apart.
 - **Does a broken pixel keep its own charge?** The spec only says that it supports no neighbor. Its reading can't be trusted, so it's zeroed.
 - **Does one cut-off streak spoil its whole event?** Here it's only left out, and the other telescopes can still give a direction.
+- **Should a cut-off streak with an impossible number refuse its event?** Here it does, since it shows that the caller's data is damaged. That's the only way in which a cut-off streak can change an event's outcome.
 - **What is a direction measured from?** The spec passes no pointing, so all the telescopes are taken to point the same way, and a direction is an offset in their common field of view.
 
 ## Rules that must always hold

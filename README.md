@@ -48,7 +48,7 @@ On one core, an event of four 1,027-pixel images takes about 17 microseconds. Bu
 - A survivor keeps its charge bit for bit, and every other pixel becomes zero.
 - Cleaning accepts every batch that has whole images, a time for each charge, finite charges in its working pixels, and sensible thresholds. A batch that's refused isn't changed.
 - A streak is marked as cut off exactly if one of its pixels is on the edge, and the edge has at least the pixels that are described above.
-- An event has the very same finding as if its cut-off streaks had never been seen.
+- An event has the very same finding as if its cut-off streaks had never been seen, provided that their numbers are in range. One that isn't refuses its event. That `measure` never returns such a streak is only tested.
 - An event that's accepted has a direction exactly if two of its streaks are whole, pass the selection and aren't nearly parallel. The crossing of a nearly parallel pair is never worked out, so it's never averaged in.
 - No index or overflow can stop a call. The process still ends if memory runs out, or if a batch's charges overlap its times.
 

@@ -1,5 +1,6 @@
 // Tests of the whole chain, from charges to a direction.
 
+import random
 import ./src/camera { Camera, Pixel }
 import ./src/cleaning { Thresholds, clean, default_thresholds }
 import ./src/direction { Finding, Selection, default_selection, find_direction }
@@ -70,4 +71,43 @@ test "so do the largest and smallest charges, on the largest and smallest camera
     [0, 0, b, b, a, 0, 0],
     [a; 7],
   ])
+}
+
+// Returns the widest camera that there can be: two pixels in each corner of the view. All eight are
+// on its edge.
+fn four_corners() -> Camera {
+  corners = [(-90.0, -90.0), (90.0, 90.0), (-90.0, 90.0), (90.0, -90.0)]
+  Camera.new(corners.flat_map(((x, y)) => [Pixel { x, y }, Pixel { x: x - x / 90.0, y }]), 1.0)
+}
+
+// Checks that an event has the same finding with and without the cut-off streaks of this batch. A
+// number out of range would refuse the event. No proof rules that out, since the prover can't
+// follow `hypot` or `atan2`.
+fn expect_no_part(camera: Camera, charges: [F32]) {
+  whole = measure(
+    hexagon(4),
+    [along_row, along_diagonal].flat_map(line => paint(4, line.map(at => (at, F32(30))))),
+  )
+  finding = find_direction(whole, default_selection)
+  expect finding is :direction(_)
+  expect find_direction(measure(camera, charges) + whole, default_selection) == finding
+}
+
+test "the longest cut-off streaks that can be measured don't refuse their event" {
+  levels = [F32(0), F32.from_bits(1), F32(1), F32.max_value()]
+  charges = List.filled_by(4, _ => each(levels)).flat_map(charge => [charge, F32(0)])
+  expect_no_part(four_corners(), charges)
+}
+
+test "nor does a cut-off streak of any finite charges, on a camera of any size" (seed: u32) {
+  var rng = random.new(seed)
+  scale = each(1e-155, 1.0, 560.0)
+  small = Camera.new(
+    honeycomb.pixels(1).map(it => Pixel { x: it.x * scale, y: it.y * scale }),
+    spacing * scale,
+  )
+  for camera in [small, four_corners()] {
+    bits = List.filled_by(20 * camera.pixel_count(), _ => rng.below(F32.infinity().bits()))
+    expect_no_part(camera, bits.map(it => F32.from_bits(u32(it))))
+  }
 }

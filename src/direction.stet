@@ -66,7 +66,8 @@ export fn find_direction(streaks: [Streak?], selection: Selection) -> Finding fa
   intersect(trusted_axes(streaks, selection), selection.min_angle)
 }
 
-// An event has the very same finding if a telescope whose streak is cut off had seen nothing.
+// An event has the very same finding if a telescope whose streak is cut off had seen nothing. The
+// one exception is a streak that no camera could have measured, which refuses its event.
 pub proof fn cut_off_streak_has_no_part(seen: [Streak?], without: [Streak?], selection: Selection) {
   require without.size == seen.size
   require every at in 0..seen.size {
@@ -76,6 +77,12 @@ pub proof fn cut_off_streak_has_no_part(seen: [Streak?], without: [Streak?], sel
 
   claim if find_direction(seen, selection) returns finding {
     identical(find_direction(without, selection), finding)
+  }
+
+  claim if every streak in seen { could_be_measured(streak) } {
+    if find_direction(without, selection) returns finding {
+      identical(find_direction(seen, selection), finding)
+    }
   }
 }
 

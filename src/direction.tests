@@ -200,8 +200,9 @@ test "a selection's limits include their ends, and nothing beyond" {
   }) fails :bad_selection
 }
 
-test "a streak that can't have been measured is refused" {
+test "a streak that can't have been measured is refused, even if it's cut off" {
   var bad = through(0.0, 0.0, 70.0)
+  bad.is_cut_off = each(false, true)
   number = each(F64.nan(), F64.infinity(), -200.0, 1e300)
   match each(0..6) {
     0 => bad.ellipse.x = number
