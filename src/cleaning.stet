@@ -51,7 +51,7 @@ export fn clean(camera: Camera, thresholds: Thresholds, edit charges: [F32], tim
   }
 }
 
-spec fn make_sense(thresholds: Thresholds) -> Bool {
+pub spec fn make_sense(thresholds: Thresholds) -> Bool {
   Thresholds { bright, dim, max_delay } = thresholds
   0.0 < dim <= bright < F32.infinity() and 0.0 <= max_delay < F32.infinity()
 }
@@ -66,17 +66,31 @@ spec fn is_cleaned(
 ) -> Bool {
   size = camera.pixels.size
   before.size == size and times.size == size and after.size == size and every pixel in 0..size {
-    is_supported = any other in 0..size {
-      are_beside(camera.pixels, camera.spacing, pixel, other)
-        and not camera.pixels[other].is_broken
-        and before[other] >= thresholds.bright
-        and (times[pixel] - times[other]).abs() <= thresholds.max_delay
-    }
-
-    survives = not camera.pixels[pixel].is_broken
-      and (before[pixel] >= thresholds.bright or (before[pixel] >= thresholds.dim and is_supported))
+    survives = should_survive(camera, thresholds, before, times, pixel)
     identical(after[pixel], if survives { before[pixel] } else { F32(0) })
   }
+}
+
+// The pixel works, and is bright, or dim and beside a working bright pixel that's close in time.
+pub spec fn should_survive(
+  camera: Camera,
+  thresholds: Thresholds,
+  charges: [F32],
+  times: [F32],
+  pixel: Int,
+) -> Bool {
+  size = camera.pixels.size
+  if charges.size != size or times.size != size or not 0 <= pixel < size { return false }
+
+  is_supported = any other in 0..size {
+    are_beside(camera.pixels, camera.spacing, pixel, other)
+      and not camera.pixels[other].is_broken
+      and charges[other] >= thresholds.bright
+      and (times[pixel] - times[other]).abs() <= thresholds.max_delay
+  }
+
+  not camera.pixels[pixel].is_broken
+    and (charges[pixel] >= thresholds.bright or (charges[pixel] >= thresholds.dim and is_supported))
 }
 
 fn Thresholds.are_valid(self) -> Bool {

@@ -98,7 +98,7 @@ spec fn has_usable_pair(streaks: [Streak?], selection: Selection) -> Bool {
 }
 
 // Both streaks are whole and can be trusted, and their axes are apart whichever way each one runs.
-spec fn can_intersect(a: Streak?, b: Streak?, selection: Selection) -> Bool {
+pub spec fn can_intersect(a: Streak?, b: Streak?, selection: Selection) -> Bool {
   a is some(first)
     and b is some(second)
     and is_trusted(first, selection)

@@ -1,0 +1,110 @@
+// Laws about the whole chain, from a camera's raw charges to an event's finding. This file makes
+// the calls that a pipeline makes, and is only here for its proofs.
+
+import ./showers
+import ./src/batch { image_of, is_readable }
+import ./src/camera { Camera, is_edge_pixel }
+import ./src/cleaning { Thresholds, clean, make_sense, should_survive }
+import ./src/direction { Finding, Selection, can_intersect, find_direction }
+import ./src/streaks { Streak, measure }
+
+// One telescope's raw batch, and which of its images belongs to the event.
+pub data Exposure { camera: Camera, charges: List<F32>, times: List<F32>, image: Size }
+
+// Cleaning should keep this pixel, going by the raw charges and times.
+spec fn has_light(exposure: Exposure, thresholds: Thresholds, pixel: Int) -> Bool {
+  Exposure { camera, charges, times, image } = exposure
+  should_survive(
+    camera,
+    thresholds,
+    image_of(charges, camera, image),
+    image_of(times, camera, image),
+    pixel,
+  )
+}
+
+// The image has light, and none of it is on the edge, going by the pixels' positions.
+spec fn is_whole(exposure: Exposure, thresholds: Thresholds) -> Bool {
+  camera = exposure.camera
+  (any pixel in 0..camera.pixels.size { has_light(exposure, thresholds, pixel) })
+    and not any pixel in 0..camera.pixels.size {
+      has_light(exposure, thresholds, pixel) and is_edge_pixel(camera.pixels, camera.spacing, pixel)
+    }
+}
+
+// The streaks pass the selection and aren't nearly parallel, however they're marked.
+spec fn have_good_axes(a: Streak?, b: Streak?, selection: Selection) -> Bool {
+  a is some(first)
+    and b is some(second)
+    and can_intersect(
+      Streak { ..first, is_cut_off: false },
+      Streak { ..second, is_cut_off: false },
+      selection,
+    )
+}
+
+pub fn streak_of(exposure: Exposure, thresholds: Thresholds) -> Streak? {
+  // `measure` accepts whatever `clean` has accepted.
+  claim succeeds
+    == (make_sense(thresholds)
+      and exposure.times.size == exposure.charges.size
+      and is_readable(exposure.charges, exposure.camera))
+  claim if succeeds {
+    (result?.pixel_count else 0) == range_list(0, exposure.camera.pixels.size)
+      .count(pixel => has_light(exposure, thresholds, pixel))
+  }
+
+  claim if succeeds {
+    (result is some(streak) and not streak.is_cut_off) == is_whole(exposure, thresholds)
+  }
+
+  var charges = copy exposure.charges
+  clean(exposure.camera, thresholds, edit charges, exposure.times)
+  measure(exposure.camera, charges)[exposure.image]
+}
+
+pub fn reconstruct(event: [Exposure], thresholds: Thresholds, selection: Selection) -> Finding {
+  // A direction always takes two images that stay clear of the edge.
+  claim if succeeds and result is :direction(_) {
+    any i in 0..event.size {
+      any j in 0..i {
+        is_whole(event[i], thresholds) and is_whole(event[j], thresholds)
+      }
+    }
+  }
+
+  // Nothing else holds a direction back, so no whole image is taken for a cut-off one.
+  claim if succeeds {
+    (result is :direction(_)) == any i in 0..event.size {
+      any j in 0..i {
+        is_whole(event[i], thresholds)
+          and is_whole(event[j], thresholds)
+          and have_good_axes(
+            streak_of(event[i], thresholds),
+            streak_of(event[j], thresholds),
+            selection,
+          )
+      }
+    }
+  }
+
+  find_direction(event.map(exposure => streak_of(exposure, thresholds)), selection)
+}
+
+// An image whose light touches the edge can be swapped for a dark one, or for any other that
+// touches the edge. If both events are accepted, they have the very same finding.
+pub proof fn cut_off_image_has_no_part(
+  a: [Exposure],
+  b: [Exposure],
+  thresholds: Thresholds,
+  selection: Selection,
+) {
+  require a.size == b.size
+  require every at in 0..a.size {
+    identical(a[at], b[at]) or not (is_whole(a[at], thresholds) or is_whole(b[at], thresholds))
+  }
+
+  claim if reconstruct(a, thresholds, selection) returns first {
+    if reconstruct(b, thresholds, selection) returns second { identical(first, second) }
+  }
+}
