@@ -230,8 +230,19 @@ fn intersect(axes: [Axis], min_angle: F64) -> Finding {
   for at, a in axes {
     invariant identical(Sums { x, y, weight }, sum_crossings(axes, min_angle, at, 0))
 
+    // This keeps the proof quick, and so does its like below.
+    invariant has_crossing or every i in 0..at {
+      every j in 0..i { not are_apart(axes[i].angle, axes[j].angle, min_angle) }
+    }
+
     for other, b in axes[..at] {
       invariant identical(Sums { x, y, weight }, sum_crossings(axes, min_angle, at, other))
+      invariant has_crossing or every i in 0..at {
+        every j in 0..i { not are_apart(axes[i].angle, axes[j].angle, min_angle) }
+      }
+
+      invariant has_crossing
+        or every j in 0..other { not are_apart(a.angle, axes[j].angle, min_angle) }
 
       between = (a.angle - b.angle).abs()
       if not (between >= min_angle and 180.0 - between >= min_angle) { continue }
