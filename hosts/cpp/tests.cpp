@@ -3,6 +3,7 @@
 #include <cstdio>
 #include <cstdlib>
 #include <thread>
+#include <tuple>
 
 #include "showers.hpp"
 #include "simulation.hpp"
@@ -122,6 +123,56 @@ static void intersects_axes() {
          "streak 0 has a number that's out of range");
 }
 
+// The wrapper supplies these when a caller leaves them out.
+static void uses_the_documented_defaults() {
+  showers::Camera camera(hexagon(1), spacing);
+  std::vector<float> charges = {5, 4.999f, 5, 10, 0, 0, 0, /* next */ 5, 0, 0, 9.999f, 0, 0, 0};
+  std::vector<float> times(14);
+  times[0] = 2;
+  times[2] = 2.001f;
+  camera.clean(charges, times);
+  EXPECT((charges == std::vector<float>{5, 0, 0, 10, 0, 0, 0, 0, 0, 0, 0, 0, 0, 0}));
+
+  auto kind_with = [](int pixel_count, double roundness, double angle) {
+    std::vector<showers::StreakOrNone> event = {streak_at(0, 0, 0), streak_at(1, 1, angle)};
+    event[1].value.pixel_count = pixel_count;
+    event[1].value.ellipse.width = roundness * event[1].value.ellipse.length;
+    return showers::find_direction(event).kind;
+  };
+  EXPECT(kind_with(3, 0.8999, 10) == showers_Finding_direction);
+  EXPECT(kind_with(2, 0.8999, 10) == showers_Finding_too_few_streaks);
+  EXPECT(kind_with(3, 0.9, 10) == showers_Finding_too_few_streaks);
+  EXPECT(kind_with(3, 0.8999, 9.999) == showers_Finding_nearly_parallel);
+}
+
+// In a hexagon of three rings, rows start at pixels 9, 15 and 22, and pixel 18 is in the middle.
+static void weighs_a_bright_shower_in_full() {
+  showers::Camera camera(hexagon(3), spacing);
+  std::vector<float> charges(2 * 37), times(2 * 37);
+  charges[17] = charges[18] = charges[19] = 10;
+  charges[37 + 23] = charges[37 + 24] = 4995;
+  charges[37 + 25] = 19980;
+  camera.clean(charges, times);
+  auto event = camera.measure(charges);
+  EXPECT(event[1].value.charge == 29970 && event[1].value.pixel_count == 3);
+  EXPECT(std::abs(event[1].value.ellipse.x) < 1e-12);
+
+  // The upper row is 999 times as bright as the lower, and both cross this axis.
+  event.push_back(streak_at(0, 1, 90));
+  auto finding = showers::find_direction(event);
+  EXPECT(finding.kind == showers_Finding_direction && finding.direction.streak_count == 3);
+  EXPECT(std::abs(finding.direction.y - 0.999 * spacing * std::sqrt(0.75)) < 1e-9);
+}
+
+static bool are_same(const showers::StreakOrNone &a, const showers::StreakOrNone &b) {
+  if (!a.is_some || !b.is_some) return a.is_some == b.is_some;
+  auto fields = [](const showers::Streak &streak) {
+    const auto &[x, y, length, width, angle] = streak.ellipse;
+    return std::tuple(x, y, length, width, angle, streak.charge, streak.pixel_count, streak.is_cut_off);
+  };
+  return fields(a.value) == fields(b.value);
+}
+
 // Each telescope's batch goes through the same camera on a thread of its own.
 static void finds_a_simulated_source_on_four_threads() {
   constexpr int events = 2000;
@@ -144,6 +195,9 @@ static void finds_a_simulated_source_on_four_threads() {
   }
   for (auto &thread : threads) thread.join();
   for (size_t at = 0; at < batches.size(); at++) EXPECT(batches[at].charges == one_by_one[at].charges);
+  for (size_t at = 0; at < batches.size(); at++) {
+    EXPECT(std::ranges::equal(streaks[at], camera.measure(one_by_one[at].charges), are_same));
+  }
 
   std::vector<double> errors;
   for (int event = 0; event < events; event++) {
@@ -167,6 +221,8 @@ int main() {
   leaves_a_refused_batch_alone();
   measures_each_image();
   intersects_axes();
+  uses_the_documented_defaults();
+  weighs_a_bright_shower_in_full();
   finds_a_simulated_source_on_four_threads();
   std::puts("The C++ tests passed.");
 }
