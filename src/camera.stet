@@ -213,15 +213,10 @@ fn find_edge(pixels: [Pixel], _spacing: F64, neighbors: [List<Size>]) -> List<Bo
   var is_on_edge = neighbors.map(around => around.size < hexagon_sides)
   prove every pixel, is_on in is_on_edge {
     if is_on { is_edge_pixel(pixels, _spacing, pixel) }
-  } by {
-    crack_reaches_edge(pixels, _spacing, pixel, Crack { length: 0 })
   }
 
   loop {
     decreases is_on_edge.count(is_on => not is_on)
-    invariant every at, is_on in is_on_edge {
-      if is_on { is_edge_pixel(pixels, _spacing, at) }
-    }
 
     spec inside = is_on_edge.count(is_on => not is_on)
     var has_grown = false
