@@ -5,8 +5,8 @@ import ./showers
 import ./src/batch { image_of, is_readable }
 import ./src/camera { Camera, is_edge_pixel }
 import ./src/cleaning { Thresholds, clean, make_sense, should_survive }
-import ./src/direction { Finding, Selection, can_intersect, find_direction }
-import ./src/streaks { Streak, measure }
+import ./src/direction { Finding, Selection, can_intersect, find_direction, is_sensible }
+import ./src/streaks { Streak, could_be_measured, measure }
 
 // One telescope's raw batch, and which of its images belongs to the event.
 pub data Exposure { camera: Camera, charges: List<F32>, times: List<F32>, image: Size }
@@ -64,6 +64,11 @@ pub fn streak_of(exposure: Exposure, thresholds: Thresholds) -> Streak? {
 }
 
 pub fn reconstruct(event: [Exposure], thresholds: Thresholds, selection: Selection) -> Finding {
+  claim succeeds
+    == (is_sensible(selection) and every exposure in event {
+      streak_of(exposure, thresholds) returns seen and could_be_measured(seen)
+    })
+
   // A direction always takes two images that stay clear of the edge.
   claim if succeeds and result is :direction(_) {
     any i in 0..event.size {

@@ -46,7 +46,7 @@ const least_angle = 0.001
 // Finds the direction of one event, from the streak that each telescope measured, if it saw one.
 // The telescopes have to point the same way, with their cameras' x and y lined up.
 export fn find_direction(streaks: [Streak?], selection: Selection) -> Finding fails BadEvent {
-  claim succeeds == (makes_sense(selection) and every seen in streaks { could_be_measured(seen) })
+  claim succeeds == (is_sensible(selection) and every seen in streaks { could_be_measured(seen) })
 
   // No selection can turn off the rule about parallel axes.
   claim if succeeds { selection.min_angle >= 0.001 }
@@ -86,7 +86,7 @@ pub proof fn cut_off_streak_has_no_part(seen: [Streak?], without: [Streak?], sel
   }
 }
 
-spec fn makes_sense(selection: Selection) -> Bool {
+pub spec fn is_sensible(selection: Selection) -> Bool {
   Selection { min_pixels, max_roundness, min_angle } = selection
   2 <= min_pixels and 0.0 < max_roundness <= 1.0 and 0.001 <= min_angle <= 90.0
 }
@@ -230,7 +230,7 @@ fn intersect(axes: [Axis], min_angle: F64) -> Finding {
   for at, a in axes {
     invariant identical(Sums { x, y, weight }, sum_crossings(axes, min_angle, at, 0))
 
-    // This keeps the proof quick, and so does its like below.
+    // Without the invariants about `has_crossing`, the proof needs a long search.
     invariant has_crossing or every i in 0..at {
       every j in 0..i { not are_apart(axes[i].angle, axes[j].angle, min_angle) }
     }
