@@ -44,15 +44,36 @@ bool locate(std::span<const showers::StreakOrNone> streaks, double &x, double &y
 On one core, an event of four 1,027-pixel images takes about 17 microseconds. Building a camera compares every pair of pixels, which takes 4 ms for 2,000 of them and 10 s for 100,000.
 
 ## What's proved
-- A pixel survives cleaning exactly if it works and is either bright, or dim and beside a working bright pixel that's close in time. So a broken pixel never supports a neighbor. "Beside" means within 1.2 spacings, by the positions that you gave.
+**The camera**
+- A geometry is accepted exactly if it's a honeycomb within the limits that NOTES.md gives.
+- The edge has exactly the pixels that are described above, by the positions that you gave.
+
+**Cleaning**
+- A pixel survives exactly if it works and is either bright, or dim and beside a working bright pixel that's close in time. So a broken pixel never supports a neighbor. "Beside" means within 1.2 spacings.
 - A survivor keeps its charge bit for bit, and every other pixel becomes zero.
-- Cleaning accepts every batch that has whole images, a time for each charge, finite charges in its working pixels, and sensible thresholds. A batch that's refused isn't changed.
-- A streak is marked as cut off exactly if one of its pixels is on the edge, and the edge has at least the pixels that are described above.
-- An event has the very same finding as if its cut-off streaks had never been seen, provided that their numbers are in range. One that isn't refuses its event. That `measure` never returns such a streak is only tested.
-- An event that's accepted has a direction exactly if two of its streaks are whole, pass the selection and aren't nearly parallel. The crossing of a nearly parallel pair is never worked out, so it's never averaged in.
+- A batch is accepted exactly if it has whole images, a time for each charge, finite charges in its working pixels, and sensible thresholds. A batch that's refused isn't changed, and one that's been cleaned can always be measured.
+
+**Streaks**
+- A streak is made of exactly the working pixels whose charge is above zero. Its count is their number, its charge is their sum, and its ellipse follows the Hillas formulas, with each pixel at its own position and weighted by its whole charge.
+- It's marked as cut off exactly if one of those pixels is on the edge.
+
+**Directions**
+- An event is accepted exactly if its selection and all its streaks' numbers are within the limits that NOTES.md gives.
+- It then has a direction exactly if two of its streaks are whole, pass the selection and aren't nearly parallel. The direction is the mean of just those pairs' crossings, with the weights that NOTES.md gives. The crossing of a nearly parallel pair is never worked out.
+- An event has the very same finding as if its cut-off streaks had never been seen, provided that their numbers are in range. One that isn't refuses its event.
+
+**From raw charges to the finding** (proved.stet, which calls `clean`, `measure` and `find_direction` as a pipeline does)
+- An event that's accepted has a direction exactly if two of its images have no surviving pixel on the edge, and their streaks pass the selection and aren't nearly parallel.
+- Swapping an image that has a surviving pixel on the edge for a dark one doesn't change the finding, if the event is accepted both ways.
+
+**Throughout**
+- The default thresholds and selection are those given above.
 - No index or overflow can stop a call. The process still ends if memory runs out, or if a batch's charges overlap its times.
 
+The claims about an ellipse and a direction say that the code gives the same bits as the formulas that are written out beside it, for any brightness. They don't show that those formulas are right, or how much rounding loses.
+
 ## What's only tested
-- The numbers in a streak and in a direction, including the angles that decide what's parallel. They're compared with cases worked by hand, with other formulas and with a simulated source, but not with real telescope data.
-- Which geometries, selections and streaks are refused, and that the edge has no more pixels than it should.
-- The C++ wrapper, and use from several threads. test/hosts.sh builds and runs hosts/cpp/tests.cpp and the pipeline.
+- That the formulas give the true center, spread, axis and crossing, including the angles that decide what's parallel. They're compared with cases worked by hand, with other formulas on charges of up to 100,000 photoelectrons in a pixel, and with a simulated source, but not with real telescope data.
+- That `measure` never returns a streak whose numbers are out of range, so that a cut-off streak of its own never refuses an event, and that a direction is finite. The prover can't follow `hypot`, `atan2` or `sin`. The tests try the largest and smallest charges, on the widest camera and on tiny ones. `find_direction` checks each streak's ranges on every call.
+- Which reason a refusal gives, and which pixel or streak it names.
+- The C++ wrapper, its defaults, and use from several threads. test/hosts.sh builds and runs hosts/cpp/tests.cpp and the pipeline.
