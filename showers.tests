@@ -28,6 +28,15 @@ test "a streak that reaches the edge gives no direction, even if the pixel there
   expect observe(camera, [along_row + [cell(-4, 0)], along_diagonal]) == :too_few_streaks
 }
 
+test "nor does it if the pixel just inside the edge is broken" {
+  camera = hexagon(4, broken: each(List<Cell>(), [cell(-3, 0)]))
+  row = along_row + [cell(0, 0)]
+  var charges = paint(4, row.map(at => (at, F32(30))) + [(cell(-4, 0), F32(9))])
+    + paint(4, along_diagonal.map(at => (at, F32(30))))
+  clean(camera, default_thresholds, edit charges, List.filled(charges.size, F32(0)))
+  expect find_direction(measure(camera, charges), default_selection) == :too_few_streaks
+}
+
 test "streaks along two rows give no direction" {
   expect observe(hexagon(4), [along_row, [cell(-2, 2), cell(-1, 2), cell(0, 2)]])
     == :nearly_parallel
