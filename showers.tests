@@ -4,7 +4,7 @@ import random
 import ./src/camera { Camera, Pixel }
 import ./src/cleaning { Thresholds, clean, default_thresholds }
 import ./src/direction { Finding, Selection, default_selection, find_direction }
-import ./src/honeycomb { Cell, cell, cells, hexagon, paint, spacing }
+import ./src/honeycomb { Cell, cell, cells, hexagon, paint, spacing, steps }
 import ./src/streaks { measure }
 
 // Takes a bright line of pixels from each telescope, with noise on every other pixel.
@@ -35,6 +35,30 @@ test "nor does it if the pixel just inside the edge is broken" {
     + paint(4, along_diagonal.map(at => (at, F32(30))))
   clean(camera, default_thresholds, edit charges, List.filled(charges.size, F32(0)))
   expect find_direction(measure(camera, charges), default_selection) == :too_few_streaks
+}
+
+fn looks_whole(camera: Camera, image: [F32]) -> Bool {
+  var charges = copy image
+  clean(camera, default_thresholds, edit charges, List.filled(charges.size, F32(0)))
+  measure(camera, charges)[0] is some(streak) and not streak.is_cut_off
+}
+
+// The flash is a bright core in one piece, which grows until its dim fringe is on the outer ring.
+test "a flash that reaches the rim never looks whole, whichever pixels are broken" (seed: u32) {
+  var rng = random.new(seed), core: List<Cell> = [cell(0, 0)], tip = cell(0, 0)
+  while steps(tip, cell(0, 0)) < 4 {
+    tip = cells(5).filter(at => steps(at, tip) == 1)[rng.below(6)]
+    core.push(tip)
+  }
+
+  image = cells(5).map(at => {
+    if core.has(at) { return F32(30) }
+    if core.any(bright => steps(at, bright) == 1) { F32(7) } else { F32(0) }
+  })
+
+  one_in = each(2, 5, 20)
+  broken = cells(5).filter(_ => rng.below(one_in) == 0)
+  expect not looks_whole(hexagon(5, broken), image)
 }
 
 test "streaks along two rows give no direction" {
