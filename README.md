@@ -37,7 +37,7 @@ bool locate(std::span<const showers::StreakOrNone> streaks, double &x, double &y
 - **Positions are in degrees on the sky,** from where the telescopes all point, with the same x and y for every camera. So are the spacing between pixels, a streak's length, width and angle, and a direction.
 - **A batch** is any number of images from one camera, one after another, each with a float for every pixel. The times have the same layout, in memory of their own.
 - **The thresholds** above are the defaults, in photoelectrons and nanoseconds. Each includes its own value.
-- **A streak is cut off** if it has a pixel on the edge. That's any pixel with fewer than six neighbors, or beside a broken pixel that's itself on the edge.
+- **A streak is cut off** if it has a pixel on the edge. That's any pixel with fewer than six neighbors, any broken pixel beside one of those, and any pixel beside a broken pixel that's itself on the edge.
 - **A direction** is the weighted mean of the points where pairs of axes cross. By default a streak needs 3 pixels and a width under 0.9 of its length, and axes under 10 degrees apart are nearly parallel. Pass a `Selection` to change those.
 - **Bad input** throws `showers::Refused`, with a message that says what's wrong. Several threads may use one camera at once.
 

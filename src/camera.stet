@@ -100,8 +100,9 @@ spec fn is_rising(list: [Size]) -> Bool {
   every at in 1..list.size { list[at - 1] < list[at] }
 }
 
-// A pixel is on the edge if it lacks a neighbor. Light that leaves the camera over a broken part of
-// the edge isn't seen there, so the edge also takes in the pixels behind that part.
+// The edge starts with the pixels that lack a neighbor, and the broken pixels beside those. Light
+// that leaves the camera over a broken part of the edge may leave no survivor there, so the edge
+// also takes in the pixels behind that part.
 pub spec fn is_edge_pixel(pixels: [Pixel], spacing: F64, pixel: Int) -> Bool {
   any crack: Crack { leads_out(pixels, spacing, pixel, crack.length) }
 }
@@ -109,17 +110,25 @@ pub spec fn is_edge_pixel(pixels: [Pixel], spacing: F64, pixel: Int) -> Bool {
 // A chain of broken pixels. It's a spec type so that its length has no limit.
 spec data Crack { length: Int }
 
-// The pixel lacks a neighbor, or a chain of at most `length` broken pixels runs from beside it and
+// The pixel starts the edge, or a chain of at most `length` broken pixels runs from beside it and
 // ends with one that does.
 spec fn leads_out(pixels: [Pixel], spacing: F64, pixel: Int, length: Int) -> Bool {
   decreases max(length, 0)
 
-  neighbor_count(pixels, spacing, pixel) < 6
+  starts_edge(pixels, spacing, pixel)
     or (length > 0 and any other in 0..pixels.size {
       are_beside(pixels, spacing, pixel, other)
         and pixels[other].is_broken
         and leads_out(pixels, spacing, other, length - 1)
     })
+}
+
+spec fn starts_edge(pixels: [Pixel], spacing: F64, pixel: Int) -> Bool {
+  neighbor_count(pixels, spacing, pixel) < 6 or any other in 0..pixels.size {
+    are_beside(pixels, spacing, pixel, other)
+      and pixels[pixel].is_broken
+      and neighbor_count(pixels, spacing, other) < 6
+  }
 }
 
 spec fn are_neighbors(pixels: [Pixel], spacing: F64, neighbors: [List<Size>]) -> Bool {
@@ -139,7 +148,9 @@ spec fn covers_the_edge(pixels: [Pixel], neighbors: [List<Size>], is_on_edge: [B
     and every pixel, around in neighbors {
       is_on_edge[pixel]
         or (around.size >= 6 and every other in around {
-          not (other < pixels.size and is_on_edge[other] and pixels[other].is_broken)
+          other < pixels.size
+            and not (is_on_edge[other] and pixels[other].is_broken)
+            and not (pixels[pixel].is_broken and neighbors[other].size < 6)
         })
     }
 }
@@ -210,17 +221,21 @@ fn find_edge(pixels: [Pixel], _spacing: F64, neighbors: [List<Size>]) -> List<Bo
   claim every pixel, is_on in result { is_on == is_edge_pixel(pixels, _spacing, pixel) }
   claim terminates
 
-  var is_on_edge = neighbors.map(around => around.size < hexagon_sides)
+  var is_on_edge = List.filled_by(pixels.size, pixel => is_at_rim(pixels, neighbors, pixel))
   prove every pixel, is_on in is_on_edge {
     if is_on { is_edge_pixel(pixels, _spacing, pixel) }
+  } by {
+    crack_reaches_edge(pixels, _spacing, pixel, Crack { length: 0 })
   }
 
   loop {
+    invariant every at, is_on in is_on_edge { is_on or not starts_edge(pixels, _spacing, at) }
     decreases is_on_edge.count(is_on => not is_on)
 
     spec inside = is_on_edge.count(is_on => not is_on)
     var has_grown = false
     for pixel, around in neighbors {
+      invariant every at, is_on in is_on_edge { is_on or not starts_edge(pixels, _spacing, at) }
       invariant is_on_edge.count(is_on => not is_on) + Int(has_grown) <= inside
       invariant every at, is_on in is_on_edge {
         if is_on { is_edge_pixel(pixels, _spacing, at) }
@@ -251,6 +266,14 @@ fn find_edge(pixels: [Pixel], _spacing: F64, neighbors: [List<Size>]) -> List<Bo
       return is_on_edge
     }
   }
+}
+
+// A broken pixel just inside the rim counts too. It supports no neighbor, so cleaning would zero
+// the dim pixels that show a streak reaching the rim there.
+inline fn is_at_rim(pixels: [Pixel], neighbors: [List<Size>], pixel: Size) -> Bool {
+  neighbors[pixel].size < hexagon_sides
+    or (pixels[pixel].is_broken
+      and neighbors[pixel].any(other => neighbors[other].size < hexagon_sides))
 }
 
 fn squared(x: F64) -> F64 { x * x }

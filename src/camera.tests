@@ -109,8 +109,13 @@ test "the edge of a working camera is its outer ring" {
   expect hexagon(3).is_on_edge == cells(3).map(at => steps(at, cell(0, 0)) == 3)
 }
 
-test "a broken pixel inside the camera makes no edge" {
-  expect inner_edge(3, [cell(0, 0), cell(2, 0)]).is_empty()
+test "a broken pixel well inside the camera makes no edge" {
+  expect inner_edge(4, [cell(0, 0), cell(2, 0)]).is_empty()
+}
+
+test "a broken pixel just inside the outer ring is on the edge, and so are its neighbors" {
+  expect inner_edge(3, [cell(0, 0), cell(2, 0)])
+    == cells(2).filter(at => steps(at, cell(2, 0)) <= 1)
 }
 
 test "the edge moves inward behind broken pixels that reach it" {
@@ -126,7 +131,8 @@ test "a hole in the honeycomb has an edge" {
   expect Camera.new(pixels, honeycomb.spacing).is_on_edge.count(is_on => is_on) == 18 + 6
 }
 
-// The model lets the outside flow in through broken pixels. The edge is whatever it touches.
+// The model lets the outside flow in through broken pixels, starting with any that are within two
+// steps of it. The edge is whatever it touches.
 test "the edge is what the outside touches, for any holes and broken pixels" (seed: u32) {
   var rng = random.new(seed), grid = List<honeycomb.Cell>(), pixels = List<Pixel>()
   holes = List.filled_by(2, _ => cell(rng.below(5) - 2, rng.below(5) - 2))
@@ -136,7 +142,15 @@ test "the edge is what the outside touches, for any holes and broken pixels" (se
     pixels.push(Pixel { ..pixel, is_broken: rng.below(3) == 0 })
   }
 
-  var outside = cells(6).filter(at => not grid.has(at)), is_touched = List.filled(grid.size, false)
+  var outside = cells(6).filter(at => not grid.has(at))
+  var is_touched = List.filled_by(
+    grid.size,
+    at => pixels[at].is_broken and outside.any(here => steps(here, grid[at]) <= 2),
+  )
+  for at, here in grid {
+    if is_touched[at] { outside.push(here) }
+  }
+
   while outside.pop() is some(here) {
     for at, there in grid {
       if is_touched[at] or steps(here, there) != 1 { continue }

@@ -74,7 +74,8 @@ test "one pixel in the outer ring cuts a streak off" {
 test "a streak that leaves over a broken part of the edge is cut off" {
   lit = [(cell(0, 0), F32(20)), (cell(1, 0), F32(20))]
   expect streak_of(lit, broken: [cell(2, 0), cell(3, 0)]).is_cut_off
-  expect not streak_of(lit, broken: [cell(2, 0)]).is_cut_off
+  expect streak_of(lit, broken: [cell(2, 0)]).is_cut_off
+  expect not streak_of(lit, broken: [cell(0, 1)]).is_cut_off
 }
 
 test "broken pixels and negative charges are no part of a streak" {
