@@ -70,6 +70,14 @@ test "a round flash gives no direction" {
   expect observe(hexagon(4), [along_row, cells(1)]) == :too_few_streaks
 }
 
+test "a round flash gives no direction under the loosest selection either" {
+  middle = each(cells(2))
+  flash = cells(4).filter(at => steps(at, middle) <= 1)
+  charges = [along_row, flash].flat_map(lit => paint(4, lit.map(at => (at, F32(30)))))
+  selection = Selection { ..default_selection, max_roundness: 1.0 }
+  expect find_direction(measure(hexagon(4), charges), selection) == :too_few_streaks
+}
+
 // Checks that images with these charges in the camera's middle are never refused further on.
 fn expect_sound_finding(camera: Camera, images: [[F32; 7]]) {
   var charges =
