@@ -78,6 +78,30 @@ test "a round flash gives no direction under the loosest selection either" {
   expect find_direction(measure(hexagon(4), charges), selection) == :too_few_streaks
 }
 
+// Light that looks the same after a third of a turn is exactly round. The positions have been
+// stored as floats, as they often are in a pipeline's files.
+test "no round flash has an axis, wherever it is and however the camera is turned" (seed: u32) {
+  var rng = random.new(seed), lit = List<(Cell, F32)>()
+  (q, r) = (rng.below(5) - 2, rng.below(5) - 2)
+  for arm in [cell(1, 0), cell(0, 1), cell(1, 1), cell(2, 0)] {
+    charge = F32(10.0.pow(rng.float() * 4.0))
+    for at in [arm, cell(-arm.q - arm.r, arm.q), cell(arm.r, -arm.q - arm.r)] {
+      lit.push((cell(q + at.q, r + at.r), charge))
+    }
+  }
+
+  turn = rng.float() * 7.0
+  pixels = honeycomb.pixels(7).map(it => Pixel {
+    x: F32(it.x * turn.cos() - it.y * turn.sin()),
+    y: F32(it.x * turn.sin() + it.y * turn.cos()),
+  })
+
+  charges = paint(7, lit) + paint(7, along_row.map(at => (at, F32(30))))
+  selection = Selection { min_pixels: 2, max_roundness: 1.0, min_angle: 0.001 }
+  expect find_direction(measure(Camera.new(pixels, spacing), charges), selection)
+    == :too_few_streaks
+}
+
 // Checks that images with these charges in the camera's middle are never refused further on.
 fn expect_sound_finding(camera: Camera, images: [[F32; 7]]) {
   var charges =

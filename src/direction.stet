@@ -48,6 +48,11 @@ const least_angle = 0.001
 export fn find_direction(streaks: [Streak?], selection: Selection) -> Finding fails BadEvent {
   claim succeeds == (is_sensible(selection) and every seen in streaks { could_be_measured(seen) })
 
+  // Whatever the selection, round light has no axis.
+  claim if succeeds and result is :direction(found) {
+    found.streak_count <= streaks.count(seen => seen is some(streak) and is_elongated(streak))
+  }
+
   // No selection can turn off the rule about parallel axes.
   claim if succeeds { selection.min_angle >= 0.001 }
   claim if succeeds {
@@ -110,6 +115,10 @@ spec fn is_trusted(streak: Streak, selection: Selection) -> Bool {
   not streak.is_cut_off
     and streak.pixel_count >= selection.min_pixels
     and streak.ellipse.width < selection.max_roundness * streak.ellipse.length
+}
+
+spec fn is_elongated(streak: Streak) -> Bool {
+  streak.ellipse.width < 0.999 * streak.ellipse.length
 }
 
 spec fn has_pair_apart(axes: [Axis], min_angle: F64) -> Bool {
