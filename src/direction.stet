@@ -9,7 +9,7 @@ pub data Selection {
   // The fewest pixels that a streak may have.
   min_pixels: Int,
   // A streak's width has to be less than this fraction of its length, since round light has no
-  // axis.
+  // axis. Anything above 0.999 counts as 0.999.
   max_roundness: F64,
   // Two axes are nearly parallel if they meet at fewer degrees than this.
   min_angle: F64,
@@ -42,6 +42,9 @@ BadEvent is Shown {
 
 // Axes that are closer than this may differ only by rounding.
 const least_angle = 0.001
+
+// A streak that's rounder than this may owe its axis only to rounding.
+const roundest = 0.999
 
 // Finds the direction of one event, from the streak that each telescope measured, if it saw one.
 // The telescopes have to point the same way, with their cameras' x and y lined up.
@@ -115,6 +118,7 @@ spec fn is_trusted(streak: Streak, selection: Selection) -> Bool {
   not streak.is_cut_off
     and streak.pixel_count >= selection.min_pixels
     and streak.ellipse.width < selection.max_roundness * streak.ellipse.length
+    and is_elongated(streak)
 }
 
 spec fn is_elongated(streak: Streak) -> Bool {
@@ -219,7 +223,7 @@ fn Selection.axis_of(self, seen: Streak?) -> Axis? {
   streak = try seen
   Ellipse { x, y, length, width, angle } = streak.ellipse
   if streak.is_cut_off or streak.pixel_count < @min_pixels { return none }
-  if not width < @max_roundness * length { return none }
+  if not (width < @max_roundness * length and width < roundest * length) { return none }
 
   // A bright, narrow streak shows its axis best.
   Axis { x, y, angle, weight: streak.charge * (1.0 - width / length) }

@@ -56,6 +56,13 @@ test "by default a streak needs 3 pixels, and a width under 0.9 of its length" {
   expect find([through(0.0, 0.0, 20.0), least]) == :too_few_streaks
 }
 
+test "no selection trusts a streak whose width is 0.999 of its length" {
+  var round = through(0.0, 0.0, 70.0)
+  round.ellipse.width = each(0.999 * 0.2, 0.2.nextafter(0.0), 0.2)
+  selection = Selection { ..default_selection, max_roundness: 1.0 }
+  expect find_direction([through(0.0, 0.0, 20.0), round], selection) == :too_few_streaks
+}
+
 test "axes under 10 degrees apart are nearly parallel, even across the vertical" {
   (a, b) = each((30.0, 30.0), (30.0, 39.99), (-4.0, 4.0), (88.0, -88.0), (90.0, -90.0))
   expect find([through(0.0, 0.0, a), through(0.1, 0.2, b)]) == :nearly_parallel
@@ -170,7 +177,7 @@ test "an event of any size and brightness has the plain model's direction" (seed
 test "the most extreme streaks that are accepted give a finite direction" {
   var a = through(-179.0, 179.0, 0.0, each(1e-50, 1e60))
   var b = through(179.0, -179.0, each(0.001, 90.0), each(1e-50, 1e60))
-  a.ellipse.width = each(0.0, 0.2.nextafter(0.0))
+  a.ellipse.width = each(0.0, (0.999 * 0.2).nextafter(0.0))
   b.ellipse.width = a.ellipse.width
   finding =
     find_direction([a, b], Selection { min_pixels: 2, max_roundness: 1.0, min_angle: 0.001 })
