@@ -83,6 +83,7 @@ test "a pixel that's listed twice is refused" {
 test "a square grid is refused" {
   pixels = List.filled_by(9, at => Pixel { x: F64(at % 3), y: F64(at / 3) })
   expect Camera.new(pixels, 1.0) fails :off_the_honeycomb(0)
+  expect Camera.new(pixels, 0.9) fails _
 }
 
 test "a pixel with seven neighbors is refused" {
