@@ -75,6 +75,10 @@ spec fn is_honeycomb(pixels: [Pixel], spacing: F64) -> Bool {
   }
 }
 
+spec fn has_inside(pixels: [Pixel], spacing: F64) -> Bool {
+  any pixel in 0..pixels.size { neighbor_count(pixels, spacing, pixel) == 6 }
+}
+
 // A pixel has one to six neighbors, and no other pixel is at a distance that a honeycomb lacks.
 spec fn fits_in(pixels: [Pixel], spacing: F64, pixel: Int) -> Bool {
   0 <= pixel < pixels.size
@@ -162,6 +166,9 @@ export fn Camera.new(pixels: [Pixel], spacing: F64) -> Camera fails BadGeometry 
   claim if succeeds {
     identical(result.pixels, pixels) and identical(result.spacing, spacing)
   }
+
+  // If every pixel lacked a neighbor, every streak would be cut off.
+  claim if succeeds { has_inside(pixels, spacing) }
 
   if pixels.is_empty() { fail :no_pixels }
   if not 0.0 < spacing <= max_offset { fail :bad_spacing }
