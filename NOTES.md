@@ -17,7 +17,7 @@
 6. A batch that's refused is left as it was, and a bad charge, time or setting never crashes the pipeline.
 
 ## Other rules
-- A camera is refused unless it's a honeycomb: each pixel has one to six neighbors that are more than 0.8 and at most 1.2 spacings away, and no other pixel nearer than 1.5. Its x and y have to be within 90 degrees of the pointing, and its spacing above 0 and at most 90.
+- A camera is refused unless it's a honeycomb: each pixel has one to six neighbors that are more than 0.8 and at most 1.2 spacings away, and no other pixel nearer than 1.5. At least one pixel has all six. Its x and y have to be within 90 degrees of the pointing, and its spacing above 0 and at most 90.
 - Broken pixels are listed with the rest. A pixel that's left out makes a hole, and the hole's rim counts as an edge.
 - A broken pixel that isn't on the edge doesn't cut a streak off, and its missing light isn't estimated.
 - One charge that isn't finite refuses its whole batch, unless that pixel is broken.

@@ -139,10 +139,11 @@ test "so do the largest and smallest charges, on the largest and smallest camera
 }
 
 // Returns the widest camera that there can be: two pixels in each corner of the view. All eight are
-// on its edge.
+// on its edge, and they come before the seven in its middle.
 fn four_corners() -> Camera {
   corners = [(-90.0, -90.0), (90.0, 90.0), (-90.0, 90.0), (90.0, -90.0)]
-  Camera.new(corners.flat_map(((x, y)) => [Pixel { x, y }, Pixel { x: x - x / 90.0, y }]), 1.0)
+  pairs = corners.flat_map(((x, y)) => [Pixel { x, y }, Pixel { x: x - x / 90.0, y }])
+  Camera.new(pairs + honeycomb.seven_pixels(1.0), 1.0)
 }
 
 // Checks that an event has the same finding with and without the cut-off streaks of this batch. A
@@ -161,7 +162,7 @@ fn expect_no_part(camera: Camera, charges: [F32]) {
 test "the longest cut-off streaks that can be measured don't refuse their event" {
   levels = [F32(0), F32.from_bits(1), F32(1), F32.max_value()]
   charges = List.filled_by(4, _ => each(levels)).flat_map(charge => [charge, F32(0)])
-  expect_no_part(four_corners(), charges)
+  expect_no_part(four_corners(), charges + List.filled(7, F32(0)))
 }
 
 test "nor does a cut-off streak of any finite charges, on a camera of any size" (seed: u32) {
@@ -172,7 +173,14 @@ test "nor does a cut-off streak of any finite charges, on a camera of any size" 
     spacing * scale,
   )
   for camera in [small, four_corners()] {
-    bits = List.filled_by(20 * camera.pixel_count(), _ => rng.below(F32.infinity().bits()))
+    // The wide camera's middle stays dark, so that its streaks are long.
+    size = camera.pixel_count()
+    bits = List.filled_by(20 * size, at => if at % size < 8 {
+      rng.below(F32.infinity().bits())
+    } else {
+      0
+    })
+
     expect_no_part(camera, bits.map(it => F32.from_bits(u32(it))))
   }
 }

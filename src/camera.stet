@@ -6,7 +6,12 @@ part edge_lemmas
 pub data Pixel { x: F64, y: F64, is_broken: Bool = false }
 
 // A case that holds a number holds the index of the pixel that's at fault.
-pub type BadGeometry = no_pixels | bad_spacing | bad_position(Size) | off_the_honeycomb(Size)
+pub type BadGeometry =
+  | no_pixels
+  | bad_spacing
+  | bad_position(Size)
+  | off_the_honeycomb(Size)
+  | no_inside
 
 BadGeometry is Shown {
   fn text(self) -> Text {
@@ -15,6 +20,7 @@ BadGeometry is Shown {
       :bad_spacing => "the spacing has to be above 0 and at most {max_offset} degrees"
       :bad_position(pixel) => "pixel {pixel} isn't within {max_offset} degrees of the pointing"
       :off_the_honeycomb(pixel) => "pixel {pixel} isn't on a honeycomb of that spacing"
+      :no_inside => "no pixel has six neighbors, so every streak would be cut off"
     }
   }
 }
@@ -23,8 +29,7 @@ BadGeometry is Shown {
 pub const max_offset = 90.0
 
 // In a perfect honeycomb, a pixel's six neighbors are 1 spacing away, and the next ring is 1.73
-// away. These bounds leave room for the gaps between a real camera's modules. They refuse a square
-// grid, whose pixels would all be taken for its edge.
+// away. These bounds leave room for the gaps between a real camera's modules.
 const nearest_neighbor = 0.8
 const farthest_neighbor = 1.2
 const nearest_second_ring = 1.5
@@ -75,6 +80,7 @@ spec fn is_honeycomb(pixels: [Pixel], spacing: F64) -> Bool {
   }
 }
 
+// If every pixel lacked a neighbor, as on a square grid, every streak would be cut off.
 spec fn has_inside(pixels: [Pixel], spacing: F64) -> Bool {
   any pixel in 0..pixels.size { neighbor_count(pixels, spacing, pixel) == 6 }
 }
@@ -162,13 +168,10 @@ spec fn covers_the_edge(pixels: [Pixel], neighbors: [List<Size>], is_on_edge: [B
 // Builds a camera from its pixels, in the order that its images list them. `spacing` is the
 // distance between the centers of two neighbors, in degrees.
 export fn Camera.new(pixels: [Pixel], spacing: F64) -> Camera fails BadGeometry {
-  claim succeeds == is_honeycomb(pixels, spacing)
+  claim succeeds == (is_honeycomb(pixels, spacing) and has_inside(pixels, spacing))
   claim if succeeds {
     identical(result.pixels, pixels) and identical(result.spacing, spacing)
   }
-
-  // If every pixel lacked a neighbor, every streak would be cut off.
-  claim if succeeds { has_inside(pixels, spacing) }
 
   if pixels.is_empty() { fail :no_pixels }
   if not 0.0 < spacing <= max_offset { fail :bad_spacing }
@@ -176,6 +179,8 @@ export fn Camera.new(pixels: [Pixel], spacing: F64) -> Camera fails BadGeometry 
 
   var neighbors = List<List<Size>>()
   for pixel in 0..pixels.size { neighbors.push(find_neighbors(pixels, spacing, pixel)) }
+  if not neighbors.any(around => around.size == hexagon_sides) { fail :no_inside }
+
   is_on_edge = find_edge(pixels, spacing, neighbors)
   Camera { pixels, spacing, neighbors, is_on_edge }
 }

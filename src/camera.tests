@@ -1,5 +1,5 @@
 import random
-import ./honeycomb { cell, cells, hexagon, steps }
+import ./honeycomb { cell, cells, hexagon, seven_pixels, steps }
 
 fn neighbors_on_grid(grid: [honeycomb.Cell]) -> List<List<Size>> {
   grid.map(here => {
@@ -49,23 +49,31 @@ test "a spacing that doesn't fit the positions is refused" {
   expect Camera.new(honeycomb.pixels(2), each(0.042, 0.12, 0.21, 42.0)) fails :off_the_honeycomb(0)
 }
 
-// Builds a camera whose spacing is one degree, from a row of pixels.
-fn row(xs: [F64]) -> Camera { Camera.new(xs.map(x => Pixel { x, y: 0.0 }), 1.0) }
+// Returns the neighbors in a row of pixels, which lies apart from the rest of a camera whose
+// spacing is one degree.
+fn row(xs: [F64]) -> List<List<Size>> {
+  camera = Camera.new(xs.map(x => Pixel { x, y: 10.0 }) + seven_pixels(1.0), 1.0)
+  copy camera.neighbors[..xs.size]
+}
 
 test "a neighbor is more than 0.8 spacings away, and at most 1.2" {
-  expect row([0.0, each(0.8000001, 1.2)]).neighbors == [[1], [0]]
+  expect row([0.0, each(0.8000001, 1.2)]) == [[1], [0]]
   expect row([0.0, each(0.8, 1.2000001)]) fails :off_the_honeycomb(0)
 }
 
 test "any other pixel is at least 1.5 spacings away" {
-  expect row([-1.0, 0.0, 1.5, 2.5]).neighbors == [[1], [0], [3], [2]]
+  expect row([-1.0, 0.0, 1.5, 2.5]) == [[1], [0], [3], [2]]
   expect row([-1.0, 0.0, each(1.2000001, 1.4999999), 2.4]) fails :off_the_honeycomb(1)
 }
 
 test "a camera may reach 90 degrees from the pointing, and no further" {
   side = each(90.0, -90.0)
   corner = Pixel { x: side, y: side }
-  expect Camera.new([corner, Pixel { x: 0.0, y: side }], 90.0) succeeds
+  expect Camera.new(
+    seven_pixels(1.0) + [corner, Pixel { x: side - side / 90.0, y: side }],
+    1.0,
+  ) succeeds
+  expect Camera.new(seven_pixels(90.0), 90.0) succeeds
   expect Camera.new([corner, Pixel { x: 0.0, y: side }], 90.000001) fails :bad_spacing
   expect Camera.new([corner, Pixel { x: 0.0, y: side * 1.000001 }], 90.0) fails :bad_position(1)
 }
@@ -83,7 +91,13 @@ test "a pixel that's listed twice is refused" {
 test "a square grid is refused" {
   pixels = List.filled_by(9, at => Pixel { x: F64(at % 3), y: F64(at / 3) })
   expect Camera.new(pixels, 1.0) fails :off_the_honeycomb(0)
-  expect Camera.new(pixels, 0.9) fails _
+  expect Camera.new(pixels, 0.9) fails :no_inside
+}
+
+test "a honeycomb whose y is in another unit is refused" {
+  stretch = each(2.0, 60.0)
+  pixels = honeycomb.pixels(3).map(pixel => Pixel { ..pixel, y: pixel.y * stretch })
+  expect Camera.new(pixels, honeycomb.spacing) fails :no_inside
 }
 
 test "a pixel with seven neighbors is refused" {

@@ -36,6 +36,11 @@ pub fn pixels(rings: Int, broken: [Cell] = []) -> List<Pixel> {
   })
 }
 
+// Returns the fewest pixels that make a camera, at another spacing.
+pub fn seven_pixels(apart: F64) -> List<Pixel> {
+  pixels(1).map(pixel => Pixel { x: pixel.x / spacing * apart, y: pixel.y / spacing * apart })
+}
+
 pub fn hexagon(rings: Int, broken: [Cell] = []) -> Camera {
   Camera.new(pixels(rings, broken), spacing)
 }

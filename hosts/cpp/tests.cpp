@@ -40,6 +40,8 @@ static void refuses_bad_geometry() {
          "the spacing has to be above 0 and at most 90 degrees");
   EXPECT(refusal([&] { showers::Camera(pixels, 0.042); }) ==
          "pixel 0 isn't on a honeycomb of that spacing");
+  EXPECT(refusal([&] { showers::Camera({pixels.data(), 7}, spacing); }) ==
+         "no pixel has six neighbors, so every streak would be cut off");
   pixels[3].y = 420;
   EXPECT(refusal([&] { showers::Camera(pixels, spacing); }) ==
          "pixel 3 isn't within 90 degrees of the pointing");
