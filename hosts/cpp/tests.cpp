@@ -70,6 +70,7 @@ static void leaves_a_refused_batch_alone() {
          "the batch isn't a whole number of this camera's images");
   EXPECT(refusal([&] { camera.clean(charges, times, {}); }) ==
          "the thresholds have to be finite, with 0 < dim <= bright and 0 <= max_delay");
+  EXPECT(refusal([&] { camera.clean(charges, charges); }) == "the batch's charges overlap its times");
   charges[13] = INFINITY;
   auto before = charges;
   EXPECT(refusal([&] { camera.clean(charges, times); }) ==
