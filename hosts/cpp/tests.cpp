@@ -78,6 +78,30 @@ static void leaves_a_refused_batch_alone() {
   EXPECT(charges == before && charges[0] == 1);
 }
 
+// A pipeline may keep charges and times in one buffer, and get any offset or size wrong.
+static void cleans_or_refuses_any_parts_of_a_buffer() {
+  constexpr size_t room = 30;
+  showers::Camera camera(hexagon(1), spacing);
+  std::vector<std::pair<size_t, size_t>> parts;
+  for (size_t size : {0, 1, 7, 14}) {
+    for (size_t start = 0; start + size <= room; start++) parts.emplace_back(start, size);
+  }
+
+  for (auto [start, size] : parts) {
+    for (auto [times_start, times_size] : parts) {
+      std::vector<float> buffer(room, 1), zeroed = buffer;
+      std::fill_n(zeroed.begin() + start, size, 0);
+      bool are_apart = std::ranges::count(std::span(zeroed).subspan(times_start, times_size), 0) == 0;
+      bool is_good = are_apart && size == times_size && size % 7 == 0;
+
+      auto charges = std::span(buffer).subspan(start, size);
+      auto times = std::span(buffer).subspan(times_start, times_size);
+      EXPECT((refusal([&] { camera.clean(charges, times); }) == "not refused") == is_good);
+      EXPECT(buffer == (is_good ? zeroed : std::vector<float>(room, 1)));
+    }
+  }
+}
+
 static void measures_each_image() {
   showers::Camera camera(hexagon(2), spacing);
   std::vector<float> charges(3 * 19);
@@ -222,6 +246,7 @@ int main() {
   refuses_bad_geometry();
   cleans_in_place();
   leaves_a_refused_batch_alone();
+  cleans_or_refuses_any_parts_of_a_buffer();
   measures_each_image();
   intersects_axes();
   uses_the_documented_defaults();
