@@ -68,7 +68,7 @@ On one core, an event of four 1,027-pixel images takes about 17 microseconds. Bu
 
 **Throughout**
 - The default thresholds and selection are those given above.
-- No index or overflow can stop a call. The process still ends if memory runs out, or if a batch's charges overlap its times.
+- No index or overflow can stop a call. The process still ends if memory runs out, or if you call showers.h directly with charges that overlap their times. showers.hpp refuses such a batch, which is only tested.
 
 The claims about an ellipse and a direction say that the code gives the same bits as the formulas that are written out beside it, for any brightness. They don't show that those formulas are right, or how much rounding loses.
 

@@ -23,7 +23,8 @@ pub proof fn default_thresholds_are_as_documented() {
 
 // Zeroes every charge in a batch, except those of working pixels that are bright, or that are dim
 // and beside a working bright pixel whose time is close. `times` is laid out as `charges` is, and a
-// time that isn't finite is close to no other. A batch that's refused isn't changed.
+// time that isn't finite is close to no other. A batch that's refused isn't changed. If a caller in
+// C passes charges that overlap their times, the process ends.
 export fn clean(camera: Camera, thresholds: Thresholds, edit charges: [F32], times: [F32])
     fails BadBatch {
   claim succeeds

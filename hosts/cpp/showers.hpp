@@ -2,6 +2,7 @@
 // showers.h, which the build writes, documents each field and function.
 #pragma once
 
+#include <functional>
 #include <memory>
 #include <span>
 #include <stdexcept>
@@ -37,6 +38,12 @@ using Owned = std::unique_ptr<T, void (*)(T *)>;
   throw Refused(std::string(text->data, text->size));
 }
 
+inline bool overlap(std::span<const float> a, std::span<const float> b) {
+  std::less<const float *> is_before;
+  return !a.empty() && !b.empty() && is_before(a.data(), b.data() + b.size()) &&
+         is_before(b.data(), a.data() + a.size());
+}
+
 }  // namespace detail
 
 // One telescope's camera. Several threads may use it at once.
@@ -59,6 +66,9 @@ class Camera {
   // Zeroes the noise in a batch, which is any number of images, one after another.
   void clean(std::span<float> charges, std::span<const float> times,
              const Thresholds &thresholds = showers_default_thresholds) const {
+    // The C function would end the process.
+    if (detail::overlap(charges, times)) throw Refused("the batch's charges overlap its times");
+
     auto outcome = showers_clean(&handle_, &thresholds, {charges.data(), charges.size()},
                                  {times.data(), times.size()});
     if (outcome.kind == showers_NothingOrBadBatch_failed) {
