@@ -33,6 +33,19 @@ static void builds_a_camera() {
   EXPECT(showers::Camera(hexagon(18), spacing).pixel_count() == 1027);
 }
 
+static void keeps_cameras_in_a_vector_and_replaces_one() {
+  std::vector<showers::Camera> cameras;
+  for (int rings : {1, 2, 3}) cameras.emplace_back(hexagon(rings), spacing);
+  std::vector<float> charges(7, 20);
+  EXPECT(cameras[0].measure(charges)[0].value.pixel_count == 7);
+
+  auto pixels = hexagon(1);
+  pixels[0].is_broken = true;
+  cameras[0] = showers::Camera(pixels, spacing);
+  EXPECT(cameras[0].measure(charges)[0].value.pixel_count == 6);
+  EXPECT(cameras[1].pixel_count() == 19 && cameras[2].pixel_count() == 37);
+}
+
 static void refuses_bad_geometry() {
   auto pixels = hexagon(2);
   EXPECT(refusal([&] { showers::Camera({}, spacing); }) == "the camera has no pixels");
@@ -243,6 +256,7 @@ static void finds_a_simulated_source_on_four_threads() {
 
 int main() {
   builds_a_camera();
+  keeps_cameras_in_a_vector_and_replaces_one();
   refuses_bad_geometry();
   cleans_in_place();
   leaves_a_refused_batch_alone();
