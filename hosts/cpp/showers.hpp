@@ -46,22 +46,21 @@ inline bool overlap(std::span<const float> a, std::span<const float> b) {
 
 }  // namespace detail
 
-// One telescope's camera. Several threads may use it at once.
+// One telescope's camera. Several threads may use it at once, but none while it's being replaced.
+// One that's been moved from can only be assigned to or destroyed.
 class Camera {
  public:
   Camera(std::span<const Pixel> pixels, double spacing) {
+    auto place = std::make_unique<showers_Camera>();
     auto made = showers_Camera_new({pixels.data(), pixels.size()}, spacing);
     if (made.kind == showers_CameraOrBadGeometry_failed) {
       detail::refuse(showers_describe_geometry(&made.failed));
     }
-    handle_ = made.ok;
+    *place = made.ok;
+    handle_.reset(place.release());
   }
 
-  Camera(const Camera &) = delete;
-  Camera &operator=(const Camera &) = delete;
-  ~Camera() { showers_drop_Camera(&handle_); }
-
-  size_t pixel_count() const { return showers_Camera_pixel_count(&handle_); }
+  size_t pixel_count() const { return showers_Camera_pixel_count(handle_.get()); }
 
   // Zeroes the noise in a batch, which is any number of images, one after another.
   void clean(std::span<float> charges, std::span<const float> times,
@@ -69,7 +68,7 @@ class Camera {
     // The C function would end the process.
     if (detail::overlap(charges, times)) throw Refused("the batch's charges overlap its times");
 
-    auto outcome = showers_clean(&handle_, &thresholds, {charges.data(), charges.size()},
+    auto outcome = showers_clean(handle_.get(), &thresholds, {charges.data(), charges.size()},
                                  {times.data(), times.size()});
     if (outcome.kind == showers_NothingOrBadBatch_failed) {
       detail::refuse(showers_describe_batch(&outcome.failed));
@@ -78,7 +77,7 @@ class Camera {
 
   // Returns the streak in each image of a cleaned batch. A dark image has none.
   std::vector<StreakOrNone> measure(std::span<const float> charges) const {
-    auto outcome = showers_measure(&handle_, {charges.data(), charges.size()});
+    auto outcome = showers_measure(handle_.get(), {charges.data(), charges.size()});
     if (outcome.kind == showers_StreakOrNoneListOrBadBatch_failed) {
       detail::refuse(showers_describe_batch(&outcome.failed));
     }
@@ -87,7 +86,12 @@ class Camera {
   }
 
  private:
-  showers_Camera handle_;
+  static void drop(showers_Camera *handle) {
+    showers_drop_Camera(handle);
+    delete handle;
+  }
+
+  detail::Owned<showers_Camera> handle_{nullptr, drop};
 };
 
 // Intersects the axes of one event's streaks. The finding only has a direction if its kind is
