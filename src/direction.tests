@@ -222,3 +222,11 @@ test "a streak that can't have been measured is refused, even if it's cut off" {
 
   expect find([none, through(0.0, 0.0, 20.0), bad]) fails :bad_streak(2)
 }
+
+test "a streak with no pixels is refused" {
+  var streak = through(0.0, 0.0, 70.0)
+  streak.pixel_count = 1
+  expect find([streak, through(0.0, 0.0, 20.0)]) == :too_few_streaks
+  streak.pixel_count = each(0, -5, Int.min_value())
+  expect find([streak, through(0.0, 0.0, 20.0)]) fails :bad_streak(0)
+}
