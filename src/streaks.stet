@@ -16,12 +16,16 @@ pub data Streak {
 // What a telescope saw is nothing, or a streak whose numbers are in the ranges that a camera gives.
 pub spec fn could_be_measured(seen: Streak?) -> Bool {
   streak = seen else return true
-  Ellipse { x, y, length, width, angle } = streak.ellipse
+
+  // These patterns name every field, so that a new one can't be overlooked.
+  Streak { ellipse: shape, charge, pixel_count, is_cut_off: _ } = streak
+  Ellipse { x, y, length, width, angle } = shape
   x.abs() <= 180.0
     and y.abs() <= 180.0
     and 0.0 <= width <= length <= 180.0
     and angle.abs() <= 90.0
-    and 1e-50 <= streak.charge <= 1e60
+    and 1e-50 <= charge <= 1e60
+    and pixel_count >= 1
 }
 
 // Returns the streak in each image of a cleaned batch, or none for an image that's dark. A streak
