@@ -27,4 +27,4 @@
 - Length and width are standard deviations, weighted by charge. An axis has no head or tail, and its angle is from -90 to 90.
 - A pair of axes counts by the square of the sine of their angle, times each streak's charge * (1 - width / length). The crossing may be outside the cameras' view.
 - A selection needs 2 <= min_pixels, 0 < max_roundness <= 1 and 0.001 <= min_angle <= 90. A max_roundness above 0.999 counts as 0.999, since a rounder streak may owe its axis only to rounding.
-- An event is refused if a streak has a number that no camera could have measured, even if that streak is cut off. A streak needs an x and y within 180 degrees, 0 <= width <= length <= 180, an angle from -90 to 90, and a charge from 1e-50 to 1e60.
+- An event is refused if a streak has a number that no camera could have measured, even if that streak is cut off. A streak needs at least one pixel, an x and y within 180 degrees, 0 <= width <= length <= 180, an angle from -90 to 90, and a charge from 1e-50 to 1e60.

@@ -205,6 +205,7 @@ fn is_plausible(streak: Streak) -> Bool {
     and 0.0 <= width <= length <= 180.0
     and angle.abs() <= 90.0
     and 1e-50 <= streak.charge <= 1e60
+    and streak.pixel_count >= 1
 }
 
 // A line through (x, y), and how much it counts.
