@@ -43,6 +43,10 @@ pub spec fn is_readable(charges: [F32], camera: Camera) -> Bool {
 pub fn count_images(camera: Camera, charges: [F32]) -> Size fails BadBatch {
   claim succeeds == is_readable(charges, camera)
   claim if succeeds { result * camera.pixels.size == charges.size }
+  claim if fails :bad_charge(at) {
+    not image_of(charges, camera, at.image)[at.pixel].is_finite()
+      and not camera.pixels[at.pixel].is_broken
+  }
 
   size = camera.pixels.size
   if charges.size % size != 0 { fail :partial_image }

@@ -14,6 +14,7 @@ fn neighbors_on_grid(grid: [honeycomb.Cell]) -> List<List<Size>> {
 
 test "neighbors are the pixels that are one step away" {
   expect hexagon(3).pixel_count() == 37
+  expect hexagon(3, broken: [cell(0, 0)]).pixel_count() == 37
   expect hexagon(3).neighbors == neighbors_on_grid(cells(3))
 }
 

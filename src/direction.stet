@@ -50,6 +50,7 @@ const roundest = 0.999
 // The telescopes have to point the same way, with their cameras' x and y lined up.
 export fn find_direction(streaks: [Streak?], selection: Selection) -> Finding fails BadEvent {
   claim succeeds == (is_sensible(selection) and every seen in streaks { could_be_measured(seen) })
+  claim if fails :bad_streak(at) { not could_be_measured(streaks[at]) }
 
   // Whatever the selection, round light has no axis.
   claim if succeeds and result is :direction(found) {

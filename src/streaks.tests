@@ -91,3 +91,8 @@ test "a bad batch is refused" {
     pixel: 3,
   })
 }
+
+test "a refusal doesn't blame a broken pixel" {
+  charges = paint(1, [(cell(-1, 0), F32.nan()), (cell(0, 0), F32.nan())])
+  expect measure(hexagon(1, [cell(-1, 0)]), charges) fails :bad_charge(Place { image: 0, pixel: 3 })
+}
