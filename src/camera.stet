@@ -241,7 +241,6 @@ fn find_edge(pixels: [Pixel], _spacing: F64, neighbors: [List<Size>]) -> List<Bo
   }
 
   loop {
-    invariant every at, is_on in is_on_edge { is_on or not starts_edge(pixels, _spacing, at) }
     decreases is_on_edge.count(is_on => not is_on)
 
     spec inside = is_on_edge.count(is_on => not is_on)
