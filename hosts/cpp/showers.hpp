@@ -64,8 +64,8 @@ class Camera {
 
   // Zeroes the noise in a batch, which is any number of images, one after another.
   void clean(std::span<float> charges, std::span<const float> times,
-             const Thresholds &thresholds = showers_default_thresholds) const {
-    // The C function would end the process.
+             Thresholds thresholds = showers_default_thresholds) const {
+    // The C function would end the process. `thresholds` is a copy, so it can't overlap.
     if (detail::overlap(charges, times)) throw Refused("the batch's charges overlap its times");
 
     auto outcome = showers_clean(handle_.get(), &thresholds, {charges.data(), charges.size()},
