@@ -35,7 +35,7 @@ bool locate(std::span<const showers::StreakOrNone> streaks, double &x, double &y
 ```
 
 - **Positions are in degrees on the sky,** from where the telescopes all point, with the same x and y for every camera. So are the spacing between pixels, a streak's length, width and angle, and a direction.
-- **A batch** is any number of images from one camera, one after another, each with a float for every pixel. The times have the same layout, in memory of their own.
+- **A batch** is any number of images from one camera, one after another, each with a float for every pixel. The times have the same layout, in memory of their own. Count them from the event's trigger, since a float can't tell nanoseconds apart beyond 16 ms.
 - **The thresholds** above are the defaults, in photoelectrons and nanoseconds. Each includes its own value.
 - **A streak is cut off** if it has a pixel on the edge. That's any pixel with fewer than six neighbors, any broken pixel beside one of those, and any pixel beside a broken pixel that's itself on the edge.
 - **A direction** is the weighted mean of the points where pairs of axes cross. By default a streak needs 3 pixels and a width under 0.9 of its length, and axes under 10 degrees apart are nearly parallel. Pass a `Selection` to change those.
@@ -45,21 +45,22 @@ On one core, an event of four 1,027-pixel images takes about 17 microseconds. Bu
 
 ## What's proved
 **The camera**
-- A geometry is accepted exactly if it's a honeycomb within the limits that NOTES.md gives.
+- A geometry is accepted exactly if it's within the limits that NOTES.md gives. They're on distances and numbers of neighbors, and don't check that a pixel's six neighbors surround it.
 - The edge has exactly the pixels that are described above, by the positions that you gave.
 
 **Cleaning**
 - A pixel survives exactly if it works and is either bright, or dim and beside a working bright pixel that's close in time. So a broken pixel never supports a neighbor. "Beside" means within 1.2 spacings.
 - A survivor keeps its charge bit for bit, and every other pixel becomes zero.
-- A batch is accepted exactly if it has whole images, a time for each charge, finite charges in its working pixels, and sensible thresholds. A batch that's refused isn't changed, and one that's been cleaned can always be measured.
+- A batch is accepted exactly if it has whole images, a time for each charge, finite charges in its working pixels, and sensible thresholds. A batch that's refused isn't changed, and one that's been cleaned can always be measured. The check of a batch's charges only blames a working pixel whose charge isn't finite.
 
 **Streaks**
 - A streak is made of exactly the working pixels whose charge is above zero. Its count is their number, its charge is their sum, and its ellipse follows the Hillas formulas, with each pixel at its own position and weighted by its whole charge.
 - It's marked as cut off exactly if one of those pixels is on the edge.
 
 **Directions**
-- An event is accepted exactly if its selection and all its streaks' numbers are within the limits that NOTES.md gives.
+- An event is accepted exactly if its selection and all its streaks' numbers are within the limits that NOTES.md gives. A streak that a refusal names is outside them.
 - It then has a direction exactly if two of its streaks are whole, pass the selection and aren't nearly parallel. The direction is the mean of just those pairs' crossings, with the weights that NOTES.md gives. The crossing of a nearly parallel pair is never worked out.
+- No selection trusts a streak whose width is 0.999 of its length or more.
 - An event has the very same finding as if its cut-off streaks had never been seen, provided that their numbers are in range. One that isn't refuses its event.
 
 **From raw charges to the finding** (proved.stet, which calls `clean`, `measure` and `find_direction` as a pipeline does)
@@ -68,12 +69,13 @@ On one core, an event of four 1,027-pixel images takes about 17 microseconds. Bu
 
 **Throughout**
 - The default thresholds and selection are those given above.
-- No index or overflow can stop a call. The process still ends if memory runs out, or if you call showers.h directly with charges that overlap their times. showers.hpp refuses such a batch, which is only tested.
+- No index or overflow can stop a call. The process still ends if memory runs out, or if you call showers.h directly with charges that overlap another argument.
 
 The claims about an ellipse and a direction say that the code gives the same bits as the formulas that are written out beside it, for any brightness. They don't show that those formulas are right, or how much rounding loses.
 
 ## What's only tested
 - That the formulas give the true center, spread, axis and crossing, including the angles that decide what's parallel. They're compared with cases worked by hand, with other formulas on charges of up to 100,000 photoelectrons in a pixel, and with a simulated source, but not with real telescope data.
 - That `measure` never returns a streak whose numbers are out of range, so that a cut-off streak of its own never refuses an event, and that a direction is finite. The prover can't follow `hypot`, `atan2` or `sin`. The tests try the largest and smallest charges, on the widest camera and on tiny ones. `find_direction` checks each streak's ranges on every call.
-- Which reason a refusal gives, and which pixel or streak it names.
-- The C++ wrapper, its defaults, and use from several threads. test/hosts.sh builds and runs hosts/cpp/tests.cpp and the pipeline.
+- That broken pixels can't make a flash that reaches the rim look whole, provided that its bright pixels are in one piece. The proofs only speak of the pixels that survive, and light on the rim that's too faint or too late to survive cuts nothing off.
+- Which reason a refusal gives, and which pixel it names in a bad geometry.
+- The C++ wrapper, its defaults, its refusal of charges that overlap their times, and use from several threads. test/hosts.sh builds and runs hosts/cpp/tests.cpp and the pipeline.

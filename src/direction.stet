@@ -57,7 +57,7 @@ export fn find_direction(streaks: [Streak?], selection: Selection) -> Finding fa
     found.streak_count <= streaks.count(seen => seen is some(streak) and is_elongated(streak))
   }
 
-  // No selection can turn off the rule about parallel axes.
+  // A selection can narrow the rule about parallel axes only this far.
   claim if succeeds { selection.min_angle >= 0.001 }
   claim if succeeds {
     (result is :direction(_)) == has_usable_pair(streaks, selection)
