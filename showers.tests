@@ -97,7 +97,7 @@ test "no round flash has an axis, wherever it is and however the camera is turne
   })
 
   charges = paint(7, lit) + paint(7, along_row.map(at => (at, F32(30))))
-  selection = Selection { min_pixels: 2, max_roundness: 1.0, min_angle: 0.001 }
+  selection = Selection { min_pixels: 2, max_roundness: 1.0, min_angle: 0.001, max_rival: 1.0 }
   expect find_direction(measure(Camera.new(pixels, spacing), charges), selection)
     == :too_few_streaks
 }
@@ -109,7 +109,7 @@ fn expect_sound_finding(camera: Camera, images: [[F32; 7]]) {
   thresholds = Thresholds { bright: F32.from_bits(1), dim: F32.from_bits(1), max_delay: 0.0 }
   clean(camera, thresholds, edit charges, List.filled(charges.size, F32(0)))
 
-  selection = Selection { min_pixels: 2, max_roundness: 1.0, min_angle: 0.001 }
+  selection = Selection { min_pixels: 2, max_roundness: 1.0, min_angle: 0.001, max_rival: 1.0 }
   finding = find_direction(measure(camera, charges), selection)
   expect if finding is :direction(found) {
     found.x.is_finite() and found.y.is_finite()

@@ -13,13 +13,22 @@ pub data Selection {
   max_roundness: F64,
   // Two axes are nearly parallel if they meet at fewer degrees than this.
   min_angle: F64,
+  // A streak's rival_pixels may be at most this fraction of its own pixel count. With a larger
+  // rival, it's doubtful which island is the shower.
+  max_rival: F64,
 }
 
-export const default_selection = Selection { min_pixels: 3, max_roundness: 0.9, min_angle: 10.0 }
+export const default_selection = Selection {
+  min_pixels: 3,
+  max_roundness: 0.9,
+  min_angle: 10.0,
+  max_rival: 0.5,
+}
 
 // README.md gives these, and a pipeline that relies on them would change with them.
 pub proof fn default_selection_is_as_documented() {
-  claim default_selection == Selection { min_pixels: 3, max_roundness: 0.9, min_angle: 10.0 }
+  claim default_selection
+    == Selection { min_pixels: 3, max_roundness: 0.9, min_angle: 10.0, max_rival: 0.5 }
 }
 
 // x and y are in degrees, as a pixel's are. `streak_count` is how many streaks were trusted.
@@ -34,7 +43,7 @@ pub type BadEvent = bad_selection | bad_streak(Size)
 BadEvent is Shown {
   fn text(self) -> Text {
     match self {
-      :bad_selection => "the selection needs 2 <= min_pixels, 0 < max_roundness <= 1 and {least_angle} <= min_angle <= 90"
+      :bad_selection => "the selection needs 2 <= min_pixels, 0 < max_roundness <= 1, {least_angle} <= min_angle <= 90 and 0 <= max_rival <= 1"
       :bad_streak(at) => "streak {at} has a number that's out of range"
     }
   }
@@ -95,9 +104,31 @@ pub proof fn cut_off_streak_has_no_part(seen: [Streak?], without: [Streak?], sel
   }
 }
 
+// The same goes for a streak whose rival is too large.
+pub proof fn doubtful_streak_has_no_part(
+  seen: [Streak?],
+  without: [Streak?],
+  selection: Selection,
+) {
+  require without.size == seen.size
+  require every at in 0..seen.size {
+    identical(without[at], seen[at])
+      or (without[at] is none
+        and seen[at] is some(streak)
+        and not has_small_rival(streak, selection))
+  }
+
+  claim if find_direction(seen, selection) returns finding {
+    identical(find_direction(without, selection), finding)
+  }
+}
+
 pub spec fn is_sensible(selection: Selection) -> Bool {
-  Selection { min_pixels, max_roundness, min_angle } = selection
-  2 <= min_pixels and 0.0 < max_roundness <= 1.0 and 0.001 <= min_angle <= 90.0
+  Selection { min_pixels, max_roundness, min_angle, max_rival } = selection
+  2 <= min_pixels
+    and 0.0 < max_roundness <= 1.0
+    and 0.001 <= min_angle <= 90.0
+    and 0.0 <= max_rival <= 1.0
 }
 
 spec fn has_usable_pair(streaks: [Streak?], selection: Selection) -> Bool {
@@ -117,9 +148,14 @@ pub spec fn can_intersect(a: Streak?, b: Streak?, selection: Selection) -> Bool 
 
 spec fn is_trusted(streak: Streak, selection: Selection) -> Bool {
   not streak.is_cut_off
+    and has_small_rival(streak, selection)
     and streak.pixel_count >= selection.min_pixels
     and streak.ellipse.width < selection.max_roundness * streak.ellipse.length
     and is_elongated(streak)
+}
+
+spec fn has_small_rival(streak: Streak, selection: Selection) -> Bool {
+  F64(streak.rival_pixels) / F64(streak.pixel_count) <= selection.max_rival
 }
 
 spec fn is_elongated(streak: Streak) -> Bool {
@@ -195,7 +231,10 @@ spec fn with_crossing(sums: Sums, a: Axis, b: Axis) -> Sums {
 }
 
 fn Selection.is_valid(self) -> Bool {
-  @min_pixels >= 2 and 0.0 < @max_roundness <= 1.0 and least_angle <= @min_angle <= 90.0
+  @min_pixels >= 2
+    and 0.0 < @max_roundness <= 1.0
+    and least_angle <= @min_angle <= 90.0
+    and 0.0 <= @max_rival <= 1.0
 }
 
 // These ranges hold whatever `measure` can return, and keep the sums in `intersect` finite.
@@ -207,6 +246,9 @@ fn is_plausible(streak: Streak) -> Bool {
     and angle.abs() <= 90.0
     and 1e-50 <= streak.charge <= 1e60
     and streak.pixel_count >= 1
+    and streak.stray_islands >= 0
+    and 0.0 <= streak.stray_charge <= 1e60
+    and 0 <= streak.rival_pixels <= streak.pixel_count
 }
 
 // A line through (x, y), and how much it counts.
@@ -226,6 +268,9 @@ fn Selection.axis_of(self, seen: Streak?) -> Axis? {
   Ellipse { x, y, length, width, angle } = streak.ellipse
   if streak.is_cut_off or streak.pixel_count < @min_pixels { return none }
   if not (width < @max_roundness * length and width < roundest * length) { return none }
+
+  // This divides so that a rival right at the limit passes: 0.7 * 90 rounds to just under 63.
+  if not F64(streak.rival_pixels) / F64(streak.pixel_count) <= @max_rival { return none }
 
   // A bright, narrow streak shows its axis best.
   Axis { x, y, angle, weight: streak.charge * (1.0 - width / length) }

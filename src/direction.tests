@@ -160,9 +160,13 @@ test "an event of any size and brightness has the plain model's direction" (seed
     streak.ellipse.width = rng.float() * 0.2
     streak.pixel_count = 1 + rng.below(12)
     streak.is_cut_off = rng.below(5) == 0
+    if rng.below(3) == 0 { streak.rival_pixels = rng.below(streak.pixel_count + 1) }
     seen.push(streak)
     if rng.below(4) == 0 { seen.push(none) }
-    if streak.ellipse.width < 0.18 and streak.pixel_count > 2 and not streak.is_cut_off {
+    if streak.ellipse.width < 0.18
+        and streak.pixel_count > 2
+        and not streak.is_cut_off
+        and 2 * streak.rival_pixels <= streak.pixel_count {
       trusted.push(streak)
     }
   }
@@ -179,8 +183,13 @@ test "the most extreme streaks that are accepted give a finite direction" {
   var b = through(179.0, -179.0, each(0.001, 90.0), each(1e-50, 1e60))
   a.ellipse.width = each(0.0, (0.999 * 0.2).nextafter(0.0))
   b.ellipse.width = a.ellipse.width
-  finding =
-    find_direction([a, b], Selection { min_pixels: 2, max_roundness: 1.0, min_angle: 0.001 })
+  finding = find_direction([a, b], Selection {
+    min_pixels: 2,
+    max_roundness: 1.0,
+    min_angle: 0.001,
+    max_rival: 1.0,
+  })
+
   expect finding is :direction(found) and found.x.is_finite() and found.y.is_finite()
 }
 
@@ -198,7 +207,7 @@ test "a selection that would let parallel or round streaks through is refused" {
 
 test "a selection's limits include their ends, and nothing beyond" {
   (end, beyond) = each((0.001, 0.001.nextafter(0.0)), (90.0, 90.0.nextafter(91.0)))
-  selection = Selection { min_pixels: 2, max_roundness: 1.0, min_angle: end }
+  selection = Selection { min_pixels: 2, max_roundness: 1.0, min_angle: end, max_rival: 1.0 }
   expect find_direction([], selection) == :too_few_streaks
   expect find_direction([], Selection { ..selection, min_angle: beyond }) fails :bad_selection
   expect find_direction([], Selection {
@@ -229,4 +238,69 @@ test "a streak with no pixels is refused" {
   expect find([streak, through(0.0, 0.0, 20.0)]) == :too_few_streaks
   streak.pixel_count = each(0, -5, Int.min_value())
   expect find([streak, through(0.0, 0.0, 20.0)]) fails :bad_streak(0)
+}
+
+// Returns two streaks that point to (0, 0). The second has this rival.
+fn with_rival(rival_pixels: Int, pixel_count: Int = 6) -> List<Streak?> {
+  first = Streak {
+    ellipse: Ellipse { x: -1.0, y: 0.0, length: 0.3, width: 0.1, angle: 0.0 },
+    charge: 100.0,
+    pixel_count,
+    is_cut_off: false,
+    stray_islands: 1,
+    stray_charge: 50.0,
+    rival_pixels: 1,
+  }
+
+  upright = Ellipse { ..first.ellipse, x: 0.0, y: 1.0, angle: 90.0 }
+  [first, Streak { ..first, ellipse: upright, rival_pixels }]
+}
+
+fn allowing(max_rival: F64) -> Selection { Selection { ..default_selection, max_rival } }
+
+test "by default a rival may have half of the streak's pixels" {
+  expect is_at(find(with_rival(3)), 0.0, 0.0, 2)
+  expect find(with_rival(4)) == :too_few_streaks
+  expect is_at(find_direction(with_rival(each(4, 6)), allowing(1.0)), 0.0, 0.0, 2)
+  expect find(with_rival(7)) fails :bad_streak(1)
+}
+
+test "a rival that's right at the limit is trusted, and one more pixel isn't" {
+  percent = each(1..100)
+  selection = allowing("0.{percent.zero_pad(2)}".to_float() else panic("it's a number"))
+  expect find_direction(with_rival(percent, 100), selection) is :direction(_)
+  expect find_direction(with_rival(percent + 1, 100), selection) == :too_few_streaks
+  expect find_direction(with_rival(63, 90), allowing(0.7)) is :direction(_)
+}
+
+test "a max_rival of 0 trusts just the streaks that have no rival" {
+  seen = with_rival(0) + [through(0.0, 0.0, 20.0)]
+  expect is_at(find_direction(seen, allowing(0.0)), 0.0, 0.0, 2)
+}
+
+test "max_rival has to be from 0 to 1" {
+  max_rival = each(-0.1, 1.1, F64.nan(), 0.0.nextafter(-1.0), 1.0.nextafter(2.0))
+  expect find_direction(with_rival(3), allowing(max_rival)) fails :bad_selection
+}
+
+test "impossible stray light refuses its event, even if the streak is cut off" {
+  most = Streak {
+    ..through(0.0, 0.0, 70.0),
+    is_cut_off: each(false, true),
+    stray_islands: Int.max_value(),
+    stray_charge: 1e60,
+    rival_pixels: 10,
+  }
+
+  expect find([none, most]) == :too_few_streaks
+
+  bad = each(
+    Streak { ..most, stray_islands: -1 },
+    Streak { ..most, stray_charge: 0.0.nextafter(-1.0) },
+    Streak { ..most, stray_charge: 1e60.nextafter(1e61) },
+    Streak { ..most, stray_charge: F64.nan() },
+    Streak { ..most, rival_pixels: -1 },
+    Streak { ..most, rival_pixels: 11 },
+  )
+  expect find([none, bad]) fails :bad_streak(1)
 }

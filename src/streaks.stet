@@ -11,6 +11,12 @@ pub data Streak {
   pixel_count: Int,
   // One of its pixels is on the camera's edge, so some of its light may be missing.
   is_cut_off: Bool,
+  // How many other islands of light were left out of it.
+  stray_islands: Int = 0,
+  // The total charge of those islands.
+  stray_charge: F64 = 0.0,
+  // The most pixels in any one of them.
+  rival_pixels: Int = 0,
 }
 
 // What a telescope saw is nothing, or a streak whose numbers are in the ranges that a camera gives.
@@ -18,7 +24,16 @@ pub spec fn could_be_measured(seen: Streak?) -> Bool {
   streak = seen else return true
 
   // These patterns name every field, so that a new one can't be overlooked.
-  Streak { ellipse: shape, charge, pixel_count, is_cut_off: _ } = streak
+  Streak {
+    ellipse: shape,
+    charge,
+    pixel_count,
+    is_cut_off: _,
+    stray_islands,
+    stray_charge,
+    rival_pixels,
+  } = streak
+
   Ellipse { x, y, length, width, angle } = shape
   x.abs() <= 180.0
     and y.abs() <= 180.0
@@ -26,6 +41,9 @@ pub spec fn could_be_measured(seen: Streak?) -> Bool {
     and angle.abs() <= 90.0
     and 1e-50 <= charge <= 1e60
     and pixel_count >= 1
+    and stray_islands >= 0
+    and 0.0 <= stray_charge <= 1e60
+    and 0 <= rival_pixels <= pixel_count
 }
 
 // Returns the streak in each image of a cleaned batch, or none for an image that's dark. A streak
@@ -58,6 +76,9 @@ spec fn describes(streak: Streak?, camera: Camera, charges: [F32]) -> Bool {
         == range_list(0, charges.size).count(pixel => is_lit(camera, charges, pixel))
       and identical(found.charge, spots.sum(spot => spot.charge))
       and is_ellipse_of(found.ellipse, spots)
+      and found.stray_islands == 0
+      and identical(found.stray_charge, 0.0)
+      and found.rival_pixels == 0
       and found.is_cut_off == any pixel in 0..charges.size {
         is_lit(camera, charges, pixel) and camera.is_on_edge[pixel]
       }

@@ -140,7 +140,10 @@ static showers::StreakOrNone streak_at(double x, double y, double angle) {
           .value = {.ellipse = {.x = x, .y = y, .length = 0.2, .width = 0.05, .angle = angle},
                     .charge = 100,
                     .pixel_count = 8,
-                    .is_cut_off = false}};
+                    .is_cut_off = false,
+                    .stray_islands = 0,
+                    .stray_charge = 0,
+                    .rival_pixels = 0}};
 }
 
 static void intersects_axes() {
@@ -151,16 +154,32 @@ static void intersects_axes() {
 
   event[2].value.ellipse.angle = 9;
   EXPECT(showers::find_direction(event).kind == showers_Finding_nearly_parallel);
-  EXPECT(showers::find_direction(event, {.min_pixels = 3, .max_roundness = 0.9, .min_angle = 5}).kind ==
-         showers_Finding_direction);
+  showers::Selection looser = {.min_pixels = 3, .max_roundness = 0.9, .min_angle = 5, .max_rival = 0.5};
+  EXPECT(showers::find_direction(event, looser).kind == showers_Finding_direction);
   event[2].value.is_cut_off = true;
   EXPECT(showers::find_direction(event).kind == showers_Finding_too_few_streaks);
 
   EXPECT(refusal([&] { showers::find_direction(event, {}); }) ==
-         "the selection needs 2 <= min_pixels, 0 < max_roundness <= 1 and 0.001 <= min_angle <= 90");
+         "the selection needs 2 <= min_pixels, 0 < max_roundness <= 1, 0.001 <= min_angle <= 90 "
+         "and 0 <= max_rival <= 1");
   event[0].value.ellipse.x = NAN;
   EXPECT(refusal([&] { showers::find_direction(event); }) ==
          "streak 0 has a number that's out of range");
+}
+
+static void leaves_out_a_streak_with_a_large_rival() {
+  std::vector<showers::StreakOrNone> event = {streak_at(-1, 0, 0), streak_at(0, 1, 90)};
+  event[1].value.rival_pixels = 4;
+  EXPECT(showers::find_direction(event).kind == showers_Finding_direction);
+  event[1].value.rival_pixels = 5;
+  EXPECT(showers::find_direction(event).kind == showers_Finding_too_few_streaks);
+
+  showers::Selection any_rival = showers_default_selection;
+  any_rival.max_rival = 1;
+  EXPECT(showers::find_direction(event, any_rival).kind == showers_Finding_direction);
+  event[1].value.rival_pixels = 9;
+  EXPECT(refusal([&] { showers::find_direction(event, any_rival); }) ==
+         "streak 1 has a number that's out of range");
 }
 
 // The wrapper supplies these when a caller leaves them out.
@@ -208,7 +227,8 @@ static bool are_same(const showers::StreakOrNone &a, const showers::StreakOrNone
   if (!a.is_some || !b.is_some) return a.is_some == b.is_some;
   auto fields = [](const showers::Streak &streak) {
     const auto &[x, y, length, width, angle] = streak.ellipse;
-    return std::tuple(x, y, length, width, angle, streak.charge, streak.pixel_count, streak.is_cut_off);
+    return std::tuple(x, y, length, width, angle, streak.charge, streak.pixel_count, streak.is_cut_off,
+                      streak.stray_islands, streak.stray_charge, streak.rival_pixels);
   };
   return fields(a.value) == fields(b.value);
 }
@@ -263,6 +283,7 @@ int main() {
   cleans_or_refuses_any_parts_of_a_buffer();
   measures_each_image();
   intersects_axes();
+  leaves_out_a_streak_with_a_large_rival();
   uses_the_documented_defaults();
   weighs_a_bright_shower_in_full();
   finds_a_simulated_source_on_four_threads();
