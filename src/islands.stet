@@ -1,0 +1,57 @@
+// Splits an image's light into islands, to tell a shower from stars and afterpulses.
+
+import ./camera { Camera }
+
+// An island's pixels are its lit ones. The broken pixels that join them add nothing.
+data Island {
+  first_pixel: Size,
+  pixel_count: Size = 0,
+  charge: F64 = 0.0,
+  is_on_edge: Bool = false,
+}
+
+data Chart {
+  // These are in the order of their first pixels.
+  islands: List<Island>,
+  // The index of each lit pixel's island. A broken pixel has one too, if it's joined to an island.
+  island_at: List<Size?>,
+}
+
+fn chart_islands(camera: Camera, charges: [F32]) -> Chart {
+  require charges.size == camera.pixels.size
+
+  var islands = List<Island>(), island_at: List<Size?> = List.filled(charges.size, none)
+  for pixel, charge in charges {
+    if not charge > 0.0 or camera.pixels[pixel].is_broken { continue }
+
+    index = island_at[pixel] else islands.size
+    if index == islands.size {
+      flood(camera, charges, pixel, index, edit island_at)
+      islands.push(Island { first_pixel: pixel })
+    }
+
+    // Adding up here, and not as the flood goes, rounds the charge just as its streak's will be.
+    edit island = islands[index]
+    island.pixel_count += 1
+    island.charge += charge
+    if camera.is_on_edge[pixel] { island.is_on_edge = true }
+  }
+
+  Chart { islands, island_at }
+}
+
+// Marks all that's joined to `start`. Broken pixels are marked too, so none is visited twice.
+fn flood(camera: Camera, charges: [F32], start: Size, index: Size, edit island_at: [Size?]) {
+  require charges.size == camera.pixels.size, island_at.size == charges.size, start < charges.size
+
+  island_at[start] = index
+  var waiting: List<Size> = [start]
+  while waiting.pop() is some(pixel) {
+    for other in camera.neighbors[pixel] {
+      if island_at[other] is none and (charges[other] > 0.0 or camera.pixels[other].is_broken) {
+        island_at[other] = index
+        waiting.push(other)
+      }
+    }
+  }
+}
