@@ -3,13 +3,20 @@
 import ./batch { BadBatch, count_images, image_of, is_readable }
 import ./camera { Camera }
 import ./ellipse { Ellipse, Spot, is_ellipse_of }
+import ./islands { find_main_island }
+
+pub data MeasureOptions {
+  // Leaves stray light out, by measuring only the island that has the most pixels in each image.
+  main_island_only: Bool = false,
+}
 
 pub data Streak {
   ellipse: Ellipse,
   // The sum of its pixels' charges.
   charge: F64,
   pixel_count: Int,
-  // One of its pixels is on the camera's edge, so some of its light may be missing.
+  // It has a pixel on the camera's edge, or a stray island that could be its tail has, so some of
+  // its light may be missing.
   is_cut_off: Bool,
   // How many other islands of light were left out of it.
   stray_islands: Int = 0,
@@ -47,19 +54,30 @@ pub spec fn could_be_measured(seen: Streak?) -> Bool {
 }
 
 // Returns the streak in each image of a cleaned batch, or none for an image that's dark. A streak
-// is made of all the working pixels whose charge is above zero.
-export fn measure(camera: Camera, charges: [F32]) -> List<Streak?> fails BadBatch {
+// is made of all the working pixels whose charge is above zero, or just those of the main island.
+export fn measure(
+  camera: Camera,
+  charges: [F32],
+  options: MeasureOptions = MeasureOptions {},
+) -> List<Streak?> fails BadBatch {
   claim succeeds == is_readable(charges, camera)
   claim if succeeds {
     result.size * camera.pixels.size == charges.size and every image, streak in result {
-      describes(streak, camera, image_of(charges, camera, image))
+      options.main_island_only or describes(streak, camera, image_of(charges, camera, image))
     }
   }
 
   size = camera.pixels.size
   var streaks = List<Streak?>(), spots = List<Spot>()
   for image in 0..count_images(camera, charges) {
-    streaks.push(measure_image(camera, charges[image * size..(image + 1) * size], edit spots))
+    (start, end) = (image * size, (image + 1) * size)
+    streaks.push(
+      if options.main_island_only {
+        measure_main_island(camera, charges[start..end], edit spots)
+      } else {
+        measure_image(camera, charges[start..end], edit spots)
+      }
+    )
   }
 
   streaks
@@ -124,5 +142,19 @@ fn measure_image(camera: Camera, charges: [F32], edit spots: List<Spot>) -> Stre
     charge: spots.sum(spot => spot.charge),
     pixel_count: spots.size,
     is_cut_off,
+  }
+}
+
+fn measure_main_island(camera: Camera, charges: [F32], edit spots: List<Spot>) -> Streak? {
+  require charges.size == camera.pixels.size
+
+  main = try find_main_island(camera, charges)
+  alone = try measure_image(camera, main.charges, edit spots)
+  Streak {
+    ..alone,
+    is_cut_off: alone.is_cut_off or main.has_tail_on_edge,
+    stray_islands: main.stray_islands,
+    stray_charge: main.stray_charge,
+    rival_pixels: main.rival_pixels,
   }
 }

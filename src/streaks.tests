@@ -1,5 +1,6 @@
 import random
 import ./batch { Place }
+import ./camera { Pixel }
 import ./honeycomb { Cell, cell, cells, hexagon, paint, spacing, steps }
 
 fn streak_of(lit: [(Cell, F32)], broken: [Cell] = []) -> Streak {
@@ -95,4 +96,110 @@ test "a bad batch is refused" {
 test "a refusal doesn't blame a broken pixel" {
   charges = paint(1, [(cell(-1, 0), F32.nan()), (cell(0, 0), F32.nan())])
   expect measure(hexagon(1, [cell(-1, 0)]), charges) fails :bad_charge(Place { image: 0, pixel: 3 })
+}
+
+const main_island = MeasureOptions { main_island_only: true }
+const shower: List<(Cell, F32)> = [(cell(-1, 0), 20.0), (cell(0, 0), 40.0), (cell(1, 0), 20.0)]
+const star_and_afterpulse: List<(Cell, F32)> = [(cell(0, 4), 500.0), (cell(-6, 0), 12.0)]
+
+// Returns a camera of six rings, with a spacing of 1.
+fn unit_camera(broken: [Cell] = []) -> Camera {
+  pixels = cells(6).map(at => Pixel {
+    x: F64(at.q) + F64(at.r) / 2.0,
+    y: F64(at.r) * 3.0.sqrt() / 2.0,
+    is_broken: broken.has(at),
+  })
+
+  Camera.new(pixels, 1.0)
+}
+
+fn main_streak(lit: [(Cell, F32)], broken: [Cell] = []) -> Streak {
+  measure(unit_camera(broken), paint(6, lit), main_island)[0] else panic("the image is dark")
+}
+
+fn middle_row(places: [Int], charge: F32) -> List<(Cell, F32)> {
+  places.map(q => (cell(q, 0), charge))
+}
+
+fn Streak.is_at(self, x: F64, y: F64) -> Bool { (@ellipse.x - x).hypot(@ellipse.y - y) < 5e-5 }
+
+fn Streak.strays(self) -> (Int, F64, Int) { (@stray_islands, @stray_charge, @rival_pixels) }
+
+test "a star and an afterpulse are left out of the main island" {
+  streak = main_streak(shower + star_and_afterpulse)
+  expect streak.ellipse == Ellipse { x: 0.0, y: 0.0, length: 0.5.sqrt(), width: 0.0, angle: 0.0 }
+  expect streak.charge == 80.0 and streak.pixel_count == 3 and not streak.is_cut_off
+  expect streak.strays() == (2, 512.0, 1)
+}
+
+test "without the option they're part of the streak" {
+  streak = measure(unit_camera(), paint(6, shower + star_and_afterpulse))[0] else panic("it's dark")
+  expect streak.charge == 592.0 and streak.pixel_count == 5 and streak.is_cut_off
+  expect streak.strays() == (0, 0.0, 0)
+}
+
+test "a tie goes to the greater charge, and then to the island that's listed first" {
+  ends = [(cell(-2, 3), F32(20)), (cell(0, 3), F32(20))]
+  brighter = main_streak(shower + ends + [(cell(-1, 3), F32(41))])
+  expect brighter.is_at(0.5, 2.5981) and brighter.charge == 81.0
+  expect brighter.strays() == (1, 80.0, 3)
+
+  first = main_streak(shower + ends + [(cell(-1, 3), F32(40))])
+  expect first.ellipse == main_streak(shower).ellipse and first.strays() == (1, 80.0, 3)
+}
+
+test "a broken pixel that's listed first wins no tie" {
+  lit = [(cell(-3, 0), F32(20)), (cell(2, 1), F32(20))]
+  expect main_streak(lit, broken: [cell(2, -1), cell(2, 0)]).is_at(-3.0, 0.0)
+}
+
+test "dead pixels don't split a streak, but a dark one does" {
+  lit = middle_row([-1, 0, 3], 20.0)
+  joined = main_streak(lit + middle_row([1, 2], 4095.0), broken: [cell(1, 0), cell(2, 0)])
+  expect joined.is_at(0.6667, 0.0) and (joined.ellipse.length - 1.6997).abs() < 5e-5
+  expect joined.charge == 60.0 and joined.pixel_count == 3 and not joined.is_cut_off
+  expect joined.strays() == (0, 0.0, 0)
+
+  split = main_streak(lit + middle_row([1], 4095.0), broken: [cell(1, 0)])
+  expect split.is_at(-0.5, 0.0) and split.charge == 40.0 and split.pixel_count == 2
+  expect split.strays() == (1, 20.0, 1)
+}
+
+test "a tail on the rim cuts its streak off, if they share a neighbor" {
+  (places, is_cut_off): (List<Int>, Bool) = each(
+    ([2, 3, 4, 6], true),
+    ([1, 2, 3, 6], false),
+    ([1, 2, 3, 5, 6], true),
+    ([1, 2, 3, 5], false),
+  )
+  streak = main_streak(middle_row(places, 20.0))
+  expect streak.pixel_count == 3 and streak.stray_islands == 1 and streak.is_cut_off == is_cut_off
+}
+
+test "a broken pixel doesn't bring a tail any nearer" {
+  streak = main_streak(middle_row([-2, -1, 0, 1, 4, 5, 6], 20.0), broken: [cell(each(2, 3), 0)])
+  expect streak.strays() == (1, 60.0, 3) and not streak.is_cut_off
+}
+
+test "a main island that's cut off isn't replaced by a smaller one" {
+  streak = main_streak(shower + middle_row([3, 4, 5, 6], 10.0))
+  expect streak.is_at(4.5, 0.0) and streak.charge == 40.0 and streak.pixel_count == 4
+  expect streak.is_cut_off and streak.strays() == (1, 80.0, 3)
+}
+
+test "faint stray light isn't lost beside a bright streak" {
+  streak = main_streak(middle_row([0, 1], F32.max_value()) + middle_row([4], F32.from_bits(1)))
+  expect streak.strays() == (1, F64(F32.from_bits(1)), 1)
+}
+
+test "each image of a batch has its own islands" {
+  (first, last) = (shower + star_and_afterpulse, shower + middle_row([3, 4, 5, 6], 10.0))
+  var batch = paint(6, first) + paint(6, []) + paint(6, last)
+  expect measure(unit_camera(), batch, main_island) == [main_streak(first), none, main_streak(last)]
+  expect measure(unit_camera(), batch[1..], main_island) fails :partial_image
+
+  image = each(0..3)
+  batch[image * 127 + 9] = F32.nan()
+  expect measure(unit_camera(), batch, main_island) fails :bad_charge(at)
+    and at == Place { image, pixel: 9 }
 }

@@ -17,6 +17,7 @@ namespace showers {
 
 using Pixel = showers_Pixel;
 using Thresholds = showers_Thresholds;
+using MeasureOptions = showers_MeasureOptions;
 using Streak = showers_Streak;
 using StreakOrNone = showers_StreakOrNone;
 using Selection = showers_Selection;
@@ -76,8 +77,9 @@ class Camera {
   }
 
   // Returns the streak in each image of a cleaned batch. A dark image has none.
-  std::vector<StreakOrNone> measure(std::span<const float> charges) const {
-    auto outcome = showers_measure(handle_.get(), {charges.data(), charges.size()});
+  std::vector<StreakOrNone> measure(std::span<const float> charges,
+                                    MeasureOptions options = {}) const {
+    auto outcome = showers_measure(handle_.get(), {charges.data(), charges.size()}, &options);
     if (outcome.kind == showers_StreakOrNoneListOrBadBatch_failed) {
       detail::refuse(showers_describe_batch(&outcome.failed));
     }
