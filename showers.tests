@@ -5,14 +5,14 @@ import ./src/camera { Camera, Pixel }
 import ./src/cleaning { Thresholds, clean, default_thresholds }
 import ./src/direction { Finding, Selection, default_selection, find_direction }
 import ./src/honeycomb { Cell, cell, cells, hexagon, paint, spacing, steps }
-import ./src/streaks { measure }
+import ./src/streaks { MeasureOptions, measure }
 
 // Takes a bright line of pixels from each telescope, with noise on every other pixel.
-fn observe(camera: Camera, lines: [List<Cell>]) -> Finding {
+fn observe(camera: Camera, lines: [List<Cell>], main_island_only: Bool = false) -> Finding {
   var charges =
     lines.flat_map(line => cells(4).map(at => if line.has(at) { F32(30) } else { F32(3) }))
   clean(camera, default_thresholds, edit charges, List.filled(charges.size, F32(0)))
-  find_direction(measure(camera, charges), default_selection)
+  find_direction(measure(camera, charges, MeasureOptions { main_island_only }), default_selection)
 }
 
 const along_row: List<Cell> = [cell(-3, 0), cell(-2, 0), cell(-1, 0)]
@@ -21,6 +21,19 @@ const along_diagonal: List<Cell> = [cell(1, -3), cell(1, -2), cell(1, -1)]
 test "two noisy images give the place that their streaks point to" {
   expect observe(hexagon(4), [along_row, [], along_diagonal]) is :direction(found)
     and (found.x - spacing).hypot(found.y) < 1e-12
+}
+
+test "an afterpulse doesn't turn a main island's axis" {
+  lines = [along_row + [cell(0, 3)], along_diagonal]
+  under_dark_sky = observe(hexagon(4), [along_row, along_diagonal])
+  expect observe(hexagon(4), lines) != under_dark_sky
+  expect observe(hexagon(4), lines, main_island_only: true) == under_dark_sky
+}
+
+test "a main island with a large rival, or a tail on the rim, gives no direction" {
+  stray: List<Cell> = each([cell(0, 3), cell(1, 2)], [cell(-4, 2)])
+  expect observe(hexagon(4), [along_row + stray, along_diagonal], main_island_only: true)
+    == :too_few_streaks
 }
 
 test "a streak that reaches the edge gives no direction, even if the pixel there is broken" {
@@ -37,10 +50,10 @@ test "nor does it if the pixel just inside the edge is broken" {
   expect find_direction(measure(camera, charges), default_selection) == :too_few_streaks
 }
 
-fn looks_whole(camera: Camera, image: [F32]) -> Bool {
+fn looks_whole(camera: Camera, image: [F32], options: MeasureOptions) -> Bool {
   var charges = copy image
   clean(camera, default_thresholds, edit charges, List.filled(charges.size, F32(0)))
-  measure(camera, charges)[0] is some(streak) and not streak.is_cut_off
+  measure(camera, charges, options)[0] is some(streak) and not streak.is_cut_off
 }
 
 // The flash is a bright core in one piece, which grows until its dim fringe is on the outer ring.
@@ -56,9 +69,10 @@ test "a flash that reaches the rim never looks whole, whichever pixels are broke
     if core.any(bright => steps(at, bright) == 1) { F32(7) } else { F32(0) }
   })
 
+  options = MeasureOptions { main_island_only: each(false, true) }
   one_in = each(2, 5, 20)
   broken = cells(5).filter(_ => rng.below(one_in) == 0)
-  expect not looks_whole(hexagon(5, broken), image)
+  expect not looks_whole(hexagon(5, broken), image, options)
 }
 
 test "streaks along two rows give no direction" {
@@ -156,7 +170,10 @@ fn expect_no_part(camera: Camera, charges: [F32]) {
   )
   finding = find_direction(whole, default_selection)
   expect finding is :direction(_)
-  expect find_direction(measure(camera, charges) + whole, default_selection) == finding
+  for main_island_only in [false, true] {
+    cut_off = measure(camera, charges, MeasureOptions { main_island_only })
+    expect find_direction(cut_off + whole, default_selection) == finding
+  }
 }
 
 test "the longest cut-off streaks that can be measured don't refuse their event" {

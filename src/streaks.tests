@@ -203,3 +203,76 @@ test "each image of a batch has its own islands" {
   expect measure(unit_camera(), batch, main_island) fails :bad_charge(at)
     and at == Place { image, pixel: 9 }
 }
+
+data Light { at: Cell, charge: F32 }
+
+fn total(lights: [Light]) -> F64 { lights.sum(light => F64(light.charge)) }
+
+// Returns the islands in the order of their first pixels. It merges groups of cells, so it shares
+// neither the flood nor the camera's neighbors with the code.
+fn plain_islands(lit: [Light], broken: [Cell]) -> List<List<Light>> {
+  passable = lit.map(light => light.at) + broken
+  var groups = List.filled_by(passable.size, index => index)
+  for i, a in passable {
+    for j, b in passable[..i] {
+      (low, high) = (min(groups[i], groups[j]), max(groups[i], groups[j]))
+      if steps(a, b) == 1 {
+        groups = groups.map(group => if group == high { low } else { group })
+      }
+    }
+  }
+
+  var found = List.filled(lit.size, List<Light>())
+  for index, light in lit { found[groups[index]].push(light) }
+  found.filter(island => not island.is_empty())
+}
+
+// Measures the plain model's main island without the option, and adds what the others tell.
+fn plain_main_streak(camera: Camera, lit: [Light], broken: [Cell]) -> Streak? {
+  ranked = plain_islands(lit, broken).sorted_by(island => (-island.size, -total(island)))
+  main = try ranked.first()
+  strays = ranked[1..]
+
+  all = cells(6)
+  edge = all.filter(at => all.find(at) is some(pixel) and camera.is_on_edge[pixel])
+  around = all.filter(at => main.any(light => steps(at, light.at) == 1))
+  has_tail = strays
+    .filter(island => island.any(light => edge.has(light.at)))
+    .any(island => island.any(light => around.any(at => steps(at, light.at) == 1)))
+
+  alone = try measure(camera, paint(6, main.map(light => (light.at, light.charge))))[0]
+  Streak {
+    ..alone,
+    is_cut_off: main.any(light => edge.has(light.at)) or has_tail,
+    stray_islands: strays.size,
+    stray_charge: total(lit.filter(light => not main.has(light))),
+    rival_pixels: strays.map(island => island.size).max() else 0,
+  }
+}
+
+// With two levels of charge, islands often tie. With a wide range, the order of a sum matters.
+test "main islands are the plain model's, bit for bit" (seed: u32) {
+  var rng = random.new(seed), batch = List<F32>(), expected = List<Streak?>()
+  broken_percent = each(0, 8, 35)
+  broken = cells(6).filter(_ => rng.below(100) < broken_percent)
+  camera = hexagon(6, broken)
+  for lit_percent in [1, 5, 10, 20, 30, 60] {
+    has_ties = rng.below(2) == 0
+    image = cells(6).map(at => Light {
+      at,
+      charge: if rng.below(100) >= lit_percent {
+        F32(-rng.below(2))
+      } else if has_ties {
+        F32(10 + rng.below(2))
+      } else {
+        F32(10.0.pow(rng.float() * 20.0 - 10.0))
+      },
+    })
+
+    batch += image.map(light => light.charge)
+    lit = image.filter(light => light.charge > 0.0 and not broken.has(light.at))
+    expected.push(plain_main_streak(camera, lit, broken))
+  }
+
+  expect measure(camera, batch, main_island) == expected
+}
