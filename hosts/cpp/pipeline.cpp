@@ -21,7 +21,7 @@ static void print_finding(size_t event, const showers::Finding &finding) {
                   int(finding.direction.streak_count));
       break;
     case showers_Finding_too_few_streaks:
-      std::puts("too few whole streaks");
+      std::puts("too few trusted streaks");
       break;
     case showers_Finding_nearly_parallel:
       std::puts("the axes are nearly parallel");
@@ -35,7 +35,7 @@ static std::vector<showers::Finding> reconstruct(const showers::Camera &camera,
   std::vector<std::vector<showers::StreakOrNone>> by_event(events);
   for (auto &batch : batches) {
     camera.clean(batch.charges, batch.times);
-    auto streaks = camera.measure(batch.charges);
+    auto streaks = camera.measure(batch.charges, {.main_island_only = true});
     for (int event = 0; event < events; event++) by_event[event].push_back(streaks[event]);
   }
 
