@@ -57,11 +57,18 @@ pub type Camera {
   claim every pixel, is_on in @is_on_edge { is_on == is_edge_pixel(@pixels, @spacing, pixel) }
 
 // Two different pixels are beside each other if their centers are at most 1.2 spacings apart.
+// The distance has the same bits both ways, but the prover can't tell, and the proofs about islands
+// need neighbors to be mutual.
 pub spec fn are_beside(pixels: [Pixel], spacing: F64, a: Int, b: Int) -> Bool {
   a != b
     and 0 <= a < pixels.size
     and 0 <= b < pixels.size
     and squared_distance(pixels[a], pixels[b]) <= (1.2 * spacing) * (1.2 * spacing)
+    and squared_distance(pixels[b], pixels[a]) <= (1.2 * spacing) * (1.2 * spacing)
+}
+
+pub proof fn neighbors_are_mutual(pixels: [Pixel], spacing: F64, a: Int, b: Int) {
+  claim are_beside(pixels, spacing, a, b) == are_beside(pixels, spacing, b, a)
 }
 
 spec fn squared_distance(a: Pixel, b: Pixel) -> F64 {
@@ -212,8 +219,11 @@ fn find_neighbors(pixels: [Pixel], spacing: F64, pixel: Size) -> List<Size> fail
 
     if other == pixel { continue }
 
-    apart = squared(pixels[pixel].x - pixels[other].x) + squared(pixels[pixel].y - pixels[other].y)
-    if apart <= squared(farthest_neighbor * spacing) {
+    apart = squared_gap(pixels[pixel], pixels[other])
+    reach = squared(farthest_neighbor * spacing)
+
+    // `are_beside` says why the way back is tested too.
+    if apart <= reach and squared_gap(pixels[other], pixels[pixel]) <= reach {
       if apart <= squared(nearest_neighbor * spacing) { fail :off_the_honeycomb(pixel) }
       found.push(other)
     } else if apart < squared(nearest_second_ring * spacing) {
@@ -286,5 +296,7 @@ inline fn is_at_rim(pixels: [Pixel], neighbors: [List<Size>], pixel: Size) -> Bo
     or (pixels[pixel].is_broken
       and neighbors[pixel].any(other => neighbors[other].size < hexagon_sides))
 }
+
+fn squared_gap(a: Pixel, b: Pixel) -> F64 { squared(a.x - b.x) + squared(a.y - b.y) }
 
 fn squared(x: F64) -> F64 { x * x }
