@@ -1,6 +1,87 @@
 // Splits an image's light into islands, to tell a shower from stars and afterpulses.
 
-import ./camera { Camera }
+part island_lemmas
+
+import ./camera { Camera, are_beside, neighbors_are_mutual }
+
+pub spec fn is_lit(camera: Camera, charges: [F32], pixel: Int) -> Bool {
+  0 <= pixel < min(charges.size, camera.pixels.size)
+    and charges[pixel] > 0.0
+    and not camera.pixels[pixel].is_broken
+}
+
+spec fn is_passable(camera: Camera, charges: [F32], pixel: Int) -> Bool {
+  0 <= pixel < min(charges.size, camera.pixels.size)
+    and (is_lit(camera, charges, pixel) or camera.pixels[pixel].is_broken)
+}
+
+// A path of this many steps between neighbors runs over pixels that are lit or broken.
+spec fn leads_to(camera: Camera, charges: [F32], from: Int, to: Int, steps: Int) -> Bool {
+  decreases max(steps, 0)
+  claim if result {
+    steps >= 0 and is_passable(camera, charges, from) and is_passable(camera, charges, to)
+  }
+
+  is_passable(camera, charges, to)
+    and ((steps == 0 and from == to)
+      or (steps > 0 and any last in 0..camera.pixels.size {
+        leads_to(camera, charges, from, last, steps - 1)
+          and are_beside(camera.pixels, camera.spacing, last, to)
+      }))
+}
+
+// It's a spec type so that its length has no limit.
+spec data Walk { steps: Int }
+
+spec fn are_joined(camera: Camera, charges: [F32], a: Int, b: Int) -> Bool {
+  opaque
+
+  claim if result {
+    is_passable(camera, charges, a) and is_passable(camera, charges, b)
+  }
+
+  any walk: Walk { leads_to(camera, charges, a, b, walk.steps) }
+}
+
+pub spec fn share_island(camera: Camera, charges: [F32], a: Int, b: Int) -> Bool {
+  is_lit(camera, charges, a) and is_lit(camera, charges, b) and are_joined(camera, charges, a, b)
+}
+
+pub proof fn lit_pixel_is_in_exactly_one_island(
+  camera: Camera,
+  charges: [F32],
+  pixel: Int,
+  a: Int,
+  b: Int,
+) {
+  claim share_island(camera, charges, pixel, pixel) == is_lit(camera, charges, pixel)
+  claim if share_island(camera, charges, a, pixel) {
+    share_island(camera, charges, b, pixel) == share_island(camera, charges, a, b)
+  }
+
+  if is_lit(camera, charges, pixel) { step_joins(camera, charges, pixel, pixel) }
+  if are_joined(camera, charges, a, pixel) { joined_alike(camera, charges, a, pixel, b) }
+}
+
+// The specs name an island by the lit pixel that it lists first.
+spec fn starts_island(camera: Camera, charges: [F32], first: Int) -> Bool {
+  is_lit(camera, charges, first)
+    and every earlier in 0..first { not share_island(camera, charges, first, earlier) }
+}
+
+pub spec fn island_size(camera: Camera, charges: [F32], first: Int) -> Int {
+  range_list(0, charges.size).count(pixel => share_island(camera, charges, first, pixel))
+}
+
+// Adds up the charges of an island's pixels before `end`.
+spec fn island_charge(camera: Camera, charges: [F32], first: Int, end: Int) -> F64 {
+  claim result >= 0.0
+
+  if end <= 0 { return 0.0 }
+
+  earlier = island_charge(camera, charges, first, end - 1)
+  if share_island(camera, charges, first, end - 1) { earlier + charges[end - 1] } else { earlier }
+}
 
 pub data MainIsland {
   // The image, with everything but this island zeroed.
@@ -56,15 +137,60 @@ data Chart {
   island_at: List<Size?>,
 }
 
+// Each island is listed once, and its index is on just the pixels that are joined to it.
+spec fn are_charted(camera: Camera, charges: [F32], islands: [Island], island_at: [Size?]) -> Bool {
+  island_at.size == charges.size
+    and (every found in island_at {
+      if found is some(index) { index < islands.size }
+    })
+    and every index, island in islands {
+      starts_island(camera, charges, island.first_pixel)
+        and island_at[island.first_pixel] == index
+        and (every earlier in 0..index { islands[earlier].first_pixel < island.first_pixel })
+        and every pixel in 0..charges.size {
+          (island_at[pixel] == index) == are_joined(camera, charges, island.first_pixel, pixel)
+        }
+    }
+}
+
+// The island's numbers come from its pixels before `end`.
+spec fn is_tallied(camera: Camera, charges: [F32], island: Island, end: Int) -> Bool {
+  Island { first_pixel: first, pixel_count, charge, is_on_edge } = island
+  pixel_count == range_list(0, end).count(pixel => share_island(camera, charges, first, pixel))
+    and identical(charge, island_charge(camera, charges, first, end))
+    and is_on_edge == any pixel in 0..end {
+      share_island(camera, charges, first, pixel) and camera.is_on_edge[pixel]
+    }
+}
+
 fn chart_islands(camera: Camera, charges: [F32]) -> Chart {
   require charges.size == camera.pixels.size
+  claim are_charted(camera, charges, result.islands, result.island_at)
+  claim every pixel in 0..charges.size {
+    if is_lit(camera, charges, pixel) { result.island_at[pixel] is not none }
+  }
+
+  claim every island in result.islands { is_tallied(camera, charges, island, charges.size) }
+  claim result.islands.size
+    == range_list(0, charges.size).count(pixel => starts_island(camera, charges, pixel))
 
   var islands = List<Island>(), island_at: List<Size?> = List.filled(charges.size, none)
   for pixel, charge in charges {
+    invariant are_charted(camera, charges, islands, island_at)
+    invariant every done in 0..pixel {
+      if is_lit(camera, charges, done) { island_at[done] is not none }
+    }
+
+    invariant every island in islands { island.first_pixel < pixel }
+    invariant every island in islands { is_tallied(camera, charges, island, pixel) }
+    invariant islands.size
+      == range_list(0, pixel).count(done => starts_island(camera, charges, done))
+
     if not charge > 0.0 or camera.pixels[pixel].is_broken { continue }
 
     index = island_at[pixel] else islands.size
     if index == islands.size {
+      proof island_is_new(camera, charges, islands, island_at, pixel)
       flood(camera, charges, pixel, index, edit island_at)
       islands.push(Island { first_pixel: pixel })
     }
@@ -82,17 +208,59 @@ fn chart_islands(camera: Camera, charges: [F32]) -> Chart {
 // Marks all that's joined to `start`. Broken pixels are marked too, so none is visited twice.
 fn flood(camera: Camera, charges: [F32], start: Size, index: Size, edit island_at: [Size?]) {
   require charges.size == camera.pixels.size, island_at.size == charges.size, start < charges.size
+  proved require is_lit(camera, charges, start)
+  proved require every pixel, found in island_at {
+    found is none or (found != index and not are_joined(camera, charges, start, pixel))
+  }
 
+  claim every pixel in 0..charges.size {
+    if are_joined(camera, charges, start, pixel) {
+      island_at[pixel] == index
+    } else {
+      island_at[pixel] == (old island_at)[pixel]
+    }
+  }
+
+  claim terminates
+
+  proof step_joins(camera, charges, start, start)
   island_at[start] = index
   var waiting: List<Size> = [start]
   while waiting.pop() is some(pixel) {
-    for other in camera.neighbors[pixel] {
+    decreases island_at.count(found => found is none) + waiting.size
+    invariant is_flooding(camera, charges, old island_at, island_at, start, index)
+    invariant every at in waiting { at < charges.size and island_at[at] == index }
+    invariant every at in 0..charges.size {
+      if island_at[at] == index {
+        waiting.has(at) or has_spread(camera, charges, island_at, at, index)
+      }
+    }
+
+    spec work_left = island_at.count(found => found is none) + waiting.size
+    for side, other in camera.neighbors[pixel] {
+      invariant island_at.count(found => found is none) + waiting.size == work_left
+      invariant is_flooding(camera, charges, old island_at, island_at, start, index)
+      invariant every at in waiting { at < charges.size and island_at[at] == index }
+      invariant every at in 0..charges.size {
+        if island_at[at] == index and at != pixel {
+          waiting.has(at) or has_spread(camera, charges, island_at, at, index)
+        }
+      }
+
+      invariant every done in camera.neighbors[pixel][..side] {
+        if is_passable(camera, charges, done) { island_at[done] == index }
+      }
+
       if island_at[other] is none and (charges[other] > 0.0 or camera.pixels[other].is_broken) {
+        proof step_joins(camera, charges, pixel, other)
+        proof joins_add_up(camera, charges, start, pixel, other)
         island_at[other] = index
         waiting.push(other)
       }
     }
   }
+
+  proof flood_covers_joins(camera, charges, island_at, start, index)
 }
 
 // Returns the index of the first island that has the most pixels, and then the most charge.

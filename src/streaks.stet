@@ -3,7 +3,7 @@
 import ./batch { BadBatch, count_images, image_of, is_readable }
 import ./camera { Camera }
 import ./ellipse { Ellipse, Spot, is_ellipse_of }
-import ./islands { find_main_island }
+import ./islands { find_main_island, is_lit }
 
 pub data MeasureOptions {
   // Leaves stray light out, by measuring only the island that has the most pixels in each image.
@@ -111,12 +111,6 @@ spec fn lit_spots(camera: Camera, charges: [F32], end: Int) -> [Spot] {
   earlier = lit_spots(camera, charges, last)
   if not is_lit(camera, charges, last) { return earlier }
   earlier + [Spot { x: camera.pixels[last].x, y: camera.pixels[last].y, charge: charges[last] }]
-}
-
-spec fn is_lit(camera: Camera, charges: [F32], pixel: Int) -> Bool {
-  0 <= pixel < min(charges.size, camera.pixels.size)
-    and charges[pixel] > 0.0
-    and not camera.pixels[pixel].is_broken
 }
 
 // `spots` is only scratch space, which a batch's images share.
