@@ -227,3 +227,17 @@ proof fn island_is_new(
 
   prove every end in 0..=first { identical(island_charge(camera, charges, first, end), 0.0) }
 }
+
+proof fn any_member_names_island(camera: Camera, charges: [F32], first: Int, member: Int) {
+  require starts_island(camera, charges, first), share_island(camera, charges, first, member)
+  claim island_size(camera, charges, member) == island_size(camera, charges, first)
+  claim reaches_edge(camera, charges, member) == reaches_edge(camera, charges, first)
+  claim starts_island(camera, charges, member) == (member == first)
+
+  join_reverses(camera, charges, first, member)
+  prove every pixel in 0..charges.size {
+    share_island(camera, charges, member, pixel) == share_island(camera, charges, first, pixel)
+  } by {
+    joined_alike(camera, charges, first, member, pixel)
+  }
+}

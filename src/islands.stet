@@ -83,7 +83,82 @@ spec fn island_charge(camera: Camera, charges: [F32], first: Int, end: Int) -> F
   if share_island(camera, charges, first, end - 1) { earlier + charges[end - 1] } else { earlier }
 }
 
+// Any other island has fewer pixels, or else less charge, or else starts later.
+pub spec fn is_main(camera: Camera, charges: [F32], first: Int) -> Bool {
+  starts_island(camera, charges, first) and every other in 0..charges.size {
+    if starts_island(camera, charges, other) and other != first {
+      outranks(camera, charges, first, other)
+    }
+  }
+}
+
+spec fn outranks(camera: Camera, charges: [F32], a: Int, b: Int) -> Bool {
+  (a_size, b_size) = (island_size(camera, charges, a), island_size(camera, charges, b))
+  a_charge = island_charge(camera, charges, a, charges.size)
+  b_charge = island_charge(camera, charges, b, charges.size)
+  a_size > b_size
+    or (a_size == b_size and (a_charge > b_charge or (a_charge == b_charge and a < b)))
+}
+
+// Returns the image with everything but this island zeroed.
+pub spec fn island_alone(camera: Camera, charges: [F32], first: Int) -> [F32] {
+  range_list(0, charges.size)
+    .map(pixel => if share_island(camera, charges, first, pixel) { charges[pixel] } else { F32(0) })
+}
+
+pub spec fn reaches_edge(camera: Camera, charges: [F32], member: Int) -> Bool {
+  any pixel in 0..charges.size {
+    share_island(camera, charges, member, pixel) and camera.is_on_edge[pixel]
+  }
+}
+
+spec fn is_stray(camera: Camera, charges: [F32], main: Int, pixel: Int) -> Bool {
+  is_lit(camera, charges, pixel) and not share_island(camera, charges, main, pixel)
+}
+
+// Another island has a pixel on the edge, and any of its pixels shares a neighbor with this one's.
+pub spec fn has_tail(camera: Camera, charges: [F32], main: Int) -> Bool {
+  any stray in 0..charges.size {
+    is_stray(camera, charges, main, stray)
+      and reaches_edge(camera, charges, stray)
+      and any own in 0..charges.size {
+        share_island(camera, charges, main, own) and share_neighbor(camera, stray, own)
+      }
+  }
+}
+
+spec fn share_neighbor(camera: Camera, a: Int, b: Int) -> Bool {
+  any between in 0..camera.pixels.size {
+    are_beside(camera.pixels, camera.spacing, a, between)
+      and are_beside(camera.pixels, camera.spacing, between, b)
+  }
+}
+
+pub spec fn island_count(camera: Camera, charges: [F32]) -> Int {
+  range_list(0, charges.size).count(pixel => starts_island(camera, charges, pixel))
+}
+
+// Adds up the charges of the other islands' pixels before `end`.
+pub spec fn charge_outside(camera: Camera, charges: [F32], main: Int, end: Int) -> F64 {
+  if end <= 0 { return 0.0 }
+
+  earlier = charge_outside(camera, charges, main, end - 1)
+  if is_stray(camera, charges, main, end - 1) { earlier + charges[end - 1] } else { earlier }
+}
+
+// That's the most pixels in any other island, or 0 if there's none.
+pub spec fn is_rival_size(size: Int, camera: Camera, charges: [F32], main: Int) -> Bool {
+  (every other in 0..charges.size {
+    if is_stray(camera, charges, main, other) { island_size(camera, charges, other) <= size }
+  })
+    and (size == 0 or any other in 0..charges.size {
+      is_stray(camera, charges, main, other) and island_size(camera, charges, other) == size
+    })
+}
+
 pub data MainIsland {
+  // The claims name the island by this.
+  first_pixel: Size,
   // The image, with everything but this island zeroed.
   charges: List<F32>,
   // Another island is on the edge, and is near enough to be this one's tail.
@@ -96,12 +171,61 @@ pub data MainIsland {
 // Returns none if the image is dark.
 pub fn find_main_island(camera: Camera, charges: [F32]) -> MainIsland? {
   require charges.size == camera.pixels.size
+  claim (result is not none) == any pixel in 0..charges.size { is_lit(camera, charges, pixel) }
+  claim if result is some(found) {
+    is_main(camera, charges, found.first_pixel)
+      and identical(found.charges, island_alone(camera, charges, found.first_pixel))
+      and found.has_tail_on_edge == has_tail(camera, charges, found.first_pixel)
+      and found.stray_islands == island_count(camera, charges) - 1
+      and identical(
+        found.stray_charge,
+        charge_outside(camera, charges, found.first_pixel, charges.size),
+      )
+      and is_rival_size(found.rival_pixels, camera, charges, found.first_pixel)
+      and found.rival_pixels <= island_size(camera, charges, found.first_pixel)
+  }
 
   Chart { islands, island_at } = chart_islands(camera, charges)
   main = try choose_main(islands)
+  first_pixel = islands[main].first_pixel
+  prove every pixel in 0..charges.size {
+    if is_lit(camera, charges, pixel) and island_at[pixel] is some(index) {
+      islands[index].pixel_count == island_size(camera, charges, pixel)
+        and islands[index].is_on_edge == reaches_edge(camera, charges, pixel)
+        and starts_island(camera, charges, pixel) == (pixel == islands[index].first_pixel)
+    }
+  } by {
+    if island_at[pixel] is some(at) {
+      any_member_names_island(camera, charges, islands[at].first_pixel, pixel)
+    }
+  }
+
+  prove is_main(camera, charges, first_pixel)
 
   var kept = List.filled(charges.size, F32(0)), stray_charge = 0.0, strays_on_edge = List<Size>()
   for pixel, charge in charges {
+    invariant identical(stray_charge, charge_outside(camera, charges, first_pixel, pixel))
+    invariant every at in 0..charges.size {
+      identical(
+        kept[at],
+        if at < pixel and share_island(camera, charges, first_pixel, at) {
+          charges[at]
+        } else {
+          F32(0)
+        },
+      )
+    }
+
+    invariant every at in strays_on_edge {
+      is_stray(camera, charges, first_pixel, at) and reaches_edge(camera, charges, at)
+    }
+
+    invariant every at in 0..pixel {
+      if is_stray(camera, charges, first_pixel, at) and reaches_edge(camera, charges, at) {
+        strays_on_edge.has(at)
+      }
+    }
+
     if not charge > 0.0 or camera.pixels[pixel].is_broken { continue }
 
     if island_at[pixel] is some(index) and index != main {
@@ -114,6 +238,7 @@ pub fn find_main_island(camera: Camera, charges: [F32]) -> MainIsland? {
 
   has_tail_on_edge = strays_on_edge.any(pixel => is_near_light(camera, kept, pixel))
   MainIsland {
+    first_pixel,
     charges: kept,
     has_tail_on_edge,
     stray_islands: islands.size - 1,
@@ -171,8 +296,7 @@ fn chart_islands(camera: Camera, charges: [F32]) -> Chart {
   }
 
   claim every island in result.islands { is_tallied(camera, charges, island, charges.size) }
-  claim result.islands.size
-    == range_list(0, charges.size).count(pixel => starts_island(camera, charges, pixel))
+  claim result.islands.size == island_count(camera, charges)
 
   var islands = List<Island>(), island_at: List<Size?> = List.filled(charges.size, none)
   for pixel, charge in charges {
@@ -269,6 +393,10 @@ fn choose_main(islands: [Island]) -> Size? {
 }
 
 fn count_rival_pixels(islands: [Island], main: Size) -> Size {
+  claim every index, island in islands { index == main or island.pixel_count <= result }
+  claim result == 0
+    or any index, island in islands { index != main and island.pixel_count == result }
+
   var most: Size = 0
   for index, island in islands {
     if index != main { most = max(most, island.pixel_count) }
@@ -280,6 +408,9 @@ fn count_rival_pixels(islands: [Island], main: Size) -> Size {
 // The pixel shares a neighbor with one whose charge is above zero.
 fn is_near_light(camera: Camera, charges: [F32], pixel: Size) -> Bool {
   require charges.size == camera.pixels.size, pixel < charges.size
+  claim result == any other in 0..charges.size {
+    charges[other] > 0.0 and share_neighbor(camera, pixel, other)
+  }
 
   camera.neighbors[pixel].any(
     between => camera.neighbors[between].any(other => charges[other] > 0.0)

@@ -3,7 +3,7 @@
 import ./batch { BadBatch, count_images, image_of, is_readable }
 import ./camera { Camera }
 import ./ellipse { Ellipse, Spot, is_ellipse_of }
-import ./islands { find_main_island, is_lit }
+import ./islands { find_main_island, is_lit, island_alone, island_size, reaches_edge }
 
 pub data MeasureOptions {
   // Leaves stray light out, by measuring only the island that has the most pixels in each image.
@@ -63,7 +63,11 @@ export fn measure(
   claim succeeds == is_readable(charges, camera)
   claim if succeeds {
     result.size * camera.pixels.size == charges.size and every image, streak in result {
-      options.main_island_only or describes(streak, camera, image_of(charges, camera, image))
+      if options.main_island_only {
+        describes_main_island(streak, camera, image_of(charges, camera, image))
+      } else {
+        describes(streak, camera, image_of(charges, camera, image))
+      }
     }
   }
 
@@ -101,6 +105,29 @@ spec fn describes(streak: Streak?, camera: Camera, charges: [F32]) -> Bool {
         is_lit(camera, charges, pixel) and camera.is_on_edge[pixel]
       }
   }
+}
+
+spec fn describes_main_island(streak: Streak?, camera: Camera, charges: [F32]) -> Bool {
+  charges.size == camera.pixels.size and match streak {
+    none => not any pixel in 0..charges.size { is_lit(camera, charges, pixel) }
+    some(found) => any main in 0..charges.size {
+      islands.is_main(camera, charges, main) and is_streak_of_island(found, camera, charges, main)
+    }
+  }
+}
+
+// The ellipse and the charge are pinned just as in `describes`, for the image of this island alone.
+spec fn is_streak_of_island(streak: Streak, camera: Camera, charges: [F32], main: Int) -> Bool {
+  spots = lit_spots(camera, island_alone(camera, charges, main), charges.size)
+  is_ellipse_of(streak.ellipse, spots)
+    and identical(streak.charge, spots.sum(spot => spot.charge))
+    and streak.pixel_count == island_size(camera, charges, main)
+    and streak.is_cut_off
+      == (reaches_edge(camera, charges, main) or islands.has_tail(camera, charges, main))
+    and streak.stray_islands == islands.island_count(camera, charges) - 1
+    and identical(streak.stray_charge, islands.charge_outside(camera, charges, main, charges.size))
+    and islands.is_rival_size(streak.rival_pixels, camera, charges, main)
+    and streak.rival_pixels <= streak.pixel_count
 }
 
 // Returns the position and the exact charge of each lit pixel before `end`.
@@ -141,8 +168,14 @@ fn measure_image(camera: Camera, charges: [F32], edit spots: List<Spot>) -> Stre
 
 fn measure_main_island(camera: Camera, charges: [F32], edit spots: List<Spot>) -> Streak? {
   require charges.size == camera.pixels.size
+  claim describes_main_island(result, camera, charges)
 
   main = try find_main_island(camera, charges)
+  prove every pixel in 0..charges.size {
+    is_lit(camera, main.charges, pixel)
+      == islands.share_island(camera, charges, main.first_pixel, pixel)
+  }
+
   alone = try measure_image(camera, main.charges, edit spots)
   Streak {
     ..alone,
