@@ -6,14 +6,21 @@ import ./src/batch { image_of, is_readable }
 import ./src/camera { Camera, is_edge_pixel }
 import ./src/cleaning { Thresholds, clean, make_sense, should_survive }
 import ./src/direction { Finding, Selection, can_intersect, find_direction, is_sensible }
-import ./src/streaks { Streak, could_be_measured, measure }
+import ./src/islands { has_tail, is_main, reaches_edge }
+import ./src/streaks { MeasureOptions, Streak, could_be_measured, measure }
 
-// One telescope's raw batch, and which of its images belongs to the event.
-pub data Exposure { camera: Camera, charges: List<F32>, times: List<F32>, image: Size }
+// One telescope's raw batch, which of its images belongs to the event, and how that's measured.
+pub data Exposure {
+  camera: Camera,
+  charges: List<F32>,
+  times: List<F32>,
+  image: Size,
+  options: MeasureOptions = MeasureOptions {},
+}
 
 // Cleaning should keep this pixel, going by the raw charges and times.
 spec fn has_light(exposure: Exposure, thresholds: Thresholds, pixel: Int) -> Bool {
-  Exposure { camera, charges, times, image } = exposure
+  Exposure { camera, charges, times, image, options: _ } = exposure
   should_survive(
     camera,
     thresholds,
@@ -23,8 +30,33 @@ spec fn has_light(exposure: Exposure, thresholds: Thresholds, pixel: Int) -> Boo
   )
 }
 
-// The image has light, and none of it is on the edge, going by the pixels' positions.
+// Returns the image as cleaning should leave it.
+spec fn cleaned(exposure: Exposure, thresholds: Thresholds) -> [F32] {
+  raw = image_of(exposure.charges, exposure.camera, exposure.image)
+  range_list(0, raw.size)
+    .map(pixel => if has_light(exposure, thresholds, pixel) { raw[pixel] } else { F32(0) })
+}
+
 spec fn is_whole(exposure: Exposure, thresholds: Thresholds) -> Bool {
+  opaque
+
+  if exposure.options.main_island_only {
+    has_whole_main_island(exposure.camera, cleaned(exposure, thresholds))
+  } else {
+    is_clear_of_edge(exposure, thresholds)
+  }
+}
+
+spec fn has_whole_main_island(camera: Camera, charges: [F32]) -> Bool {
+  any main in 0..charges.size {
+    is_main(camera, charges, main)
+      and not reaches_edge(camera, charges, main)
+      and not has_tail(camera, charges, main)
+  }
+}
+
+// The image has light, and none of it is on the edge, going by the pixels' positions.
+spec fn is_clear_of_edge(exposure: Exposure, thresholds: Thresholds) -> Bool {
   camera = exposure.camera
   (any pixel in 0..camera.pixels.size { has_light(exposure, thresholds, pixel) })
     and not any pixel in 0..camera.pixels.size {
@@ -49,7 +81,7 @@ pub fn streak_of(exposure: Exposure, thresholds: Thresholds) -> Streak? {
     == (make_sense(thresholds)
       and exposure.times.size == exposure.charges.size
       and is_readable(exposure.charges, exposure.camera))
-  claim if succeeds {
+  claim if succeeds and not exposure.options.main_island_only {
     (result?.pixel_count else 0) == range_list(0, exposure.camera.pixels.size)
       .count(pixel => has_light(exposure, thresholds, pixel))
   }
@@ -60,7 +92,8 @@ pub fn streak_of(exposure: Exposure, thresholds: Thresholds) -> Streak? {
 
   var charges = copy exposure.charges
   clean(exposure.camera, thresholds, edit charges, exposure.times)
-  measure(exposure.camera, charges)[exposure.image]
+  prove identical(image_of(charges, exposure.camera, exposure.image), cleaned(exposure, thresholds))
+  measure(exposure.camera, charges, exposure.options)[exposure.image]
 }
 
 pub fn reconstruct(event: [Exposure], thresholds: Thresholds, selection: Selection) -> Finding {
@@ -69,7 +102,7 @@ pub fn reconstruct(event: [Exposure], thresholds: Thresholds, selection: Selecti
       streak_of(exposure, thresholds) returns seen and could_be_measured(seen)
     })
 
-  // A direction always takes two images that stay clear of the edge.
+  // A direction always takes two images whose streaks stay clear of the edge.
   claim if succeeds and result is :direction(_) {
     any i in 0..event.size {
       any j in 0..i {
@@ -93,11 +126,29 @@ pub fn reconstruct(event: [Exposure], thresholds: Thresholds, selection: Selecti
     }
   }
 
-  find_direction(event.map(exposure => streak_of(exposure, thresholds)), selection)
+  seen = event.map(exposure => streak_of(exposure, thresholds))
+  prove every at in 0..event.size {
+    (seen[at] is some(streak) and not streak.is_cut_off) == is_whole(event[at], thresholds)
+  }
+
+  prove every i in 0..event.size {
+    every j in 0..i {
+      can_intersect(seen[i], seen[j], selection)
+        == (is_whole(event[i], thresholds)
+          and is_whole(event[j], thresholds)
+          and have_good_axes(
+            streak_of(event[i], thresholds),
+            streak_of(event[j], thresholds),
+            selection,
+          ))
+    }
+  }
+
+  find_direction(seen, selection)
 }
 
-// An image whose light touches the edge can be swapped for a dark one, or for any other that
-// touches the edge. If both events are accepted, they have the very same finding.
+// An image whose streak is cut off can be swapped for a dark one, or for any other that's cut off.
+// If both events are accepted, they have the very same finding.
 pub proof fn cut_off_image_has_no_part(
   a: [Exposure],
   b: [Exposure],

@@ -28,3 +28,12 @@ test "a pixel on the edge takes its image out of the event just if it survives c
     expect find([row, diagonal, other_diagonal]) is :direction(all) and all.streak_count == 3
   }
 }
+
+test "an afterpulse on the far rim only takes its image out if all the light is measured" {
+  var row = expose(bright([cell(-3, 0), cell(-2, 0), cell(-1, 0), cell(4, 0)]))
+  diagonal = expose(bright([cell(1, -3), cell(1, -2), cell(1, -1)]))
+  expect find([row, diagonal]) == :too_few_streaks
+
+  row.options.main_island_only = true
+  expect find([row, diagonal]) is :direction(found) and (found.x - spacing).hypot(found.y) < 1e-12
+}

@@ -228,16 +228,31 @@ proof fn island_is_new(
   prove every end in 0..=first { identical(island_charge(camera, charges, first, end), 0.0) }
 }
 
-proof fn any_member_names_island(camera: Camera, charges: [F32], first: Int, member: Int) {
-  require starts_island(camera, charges, first), share_island(camera, charges, first, member)
-  claim island_size(camera, charges, member) == island_size(camera, charges, first)
-  claim reaches_edge(camera, charges, member) == reaches_edge(camera, charges, first)
-  claim starts_island(camera, charges, member) == (member == first)
+proof fn any_member_names_island(camera: Camera, charges: [F32], a: Int, b: Int) {
+  require share_island(camera, charges, a, b)
+  claim island_size(camera, charges, b) == island_size(camera, charges, a)
+  claim reaches_edge(camera, charges, b) == reaches_edge(camera, charges, a)
+  claim if starts_island(camera, charges, a) { starts_island(camera, charges, b) == (b == a) }
 
-  join_reverses(camera, charges, first, member)
+  join_reverses(camera, charges, a, b)
   prove every pixel in 0..charges.size {
-    share_island(camera, charges, member, pixel) == share_island(camera, charges, first, pixel)
+    share_island(camera, charges, b, pixel) == share_island(camera, charges, a, pixel)
   } by {
-    joined_alike(camera, charges, first, member, pixel)
+    joined_alike(camera, charges, a, b, pixel)
+  }
+}
+
+proof fn no_island_is_larger(camera: Camera, charges: [F32], main: Int, member: Int) {
+  require is_main(camera, charges, main)
+  decreases max(member, 0)
+  claim island_size(camera, charges, member) <= island_size(camera, charges, main)
+
+  prove every earlier in 0..member {
+    if share_island(camera, charges, member, earlier) {
+      island_size(camera, charges, member) <= island_size(camera, charges, main)
+    }
+  } by {
+    any_member_names_island(camera, charges, member, earlier)
+    no_island_is_larger(camera, charges, main, earlier)
   }
 }

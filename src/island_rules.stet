@@ -98,6 +98,20 @@ spec fn outranks(camera: Camera, charges: [F32], a: Int, b: Int) -> Bool {
     or (a_size == b_size and (a_charge > b_charge or (a_charge == b_charge and a < b)))
 }
 
+pub proof fn main_island_is_unique(camera: Camera, charges: [F32], main: Int) {
+  require is_main(camera, charges, main)
+  claim every other in 0..charges.size { is_main(camera, charges, other) == (other == main) }
+}
+
+pub proof fn main_island_is_largest(camera: Camera, charges: [F32], main: Int) {
+  require is_main(camera, charges, main)
+  claim every pixel in 0..charges.size {
+    island_size(camera, charges, pixel) <= island_size(camera, charges, main)
+  } by {
+    no_island_is_larger(camera, charges, main, pixel)
+  }
+}
+
 // Returns the image with everything but this island zeroed.
 pub spec fn island_alone(camera: Camera, charges: [F32], first: Int) -> [F32] {
   range_list(0, charges.size)

@@ -87,6 +87,65 @@ export fn measure(
   streaks
 }
 
+// A main island's streak has the very numbers that its image gives without the option, once the
+// other islands are zeroed.
+pub proof fn main_island_is_measured_as_if_alone(
+  camera: Camera,
+  batch: [F32],
+  image: Size,
+  main: Size,
+  alone: [F32],
+) {
+  require islands.is_main(camera, image_of(batch, camera, image), main)
+  require identical(alone, island_alone(camera, image_of(batch, camera, image), main))
+
+  claim if measure(camera, batch, MeasureOptions { main_island_only: true }) returns streaks {
+    if measure(camera, alone) returns plain { have_same_light(streaks[image], plain[0]) }
+  }
+
+  prove identical(image_of(alone, camera, 0), alone)
+  prove every found: Streak? {
+    every plain: Streak? {
+      if describes_main_island(found, camera, image_of(batch, camera, image))
+          and describes(plain, camera, alone) {
+        have_same_light(found, plain)
+      }
+    }
+  } by {
+    descriptions_agree(camera, image_of(batch, camera, image), main, found, plain)
+  }
+}
+
+spec fn have_same_light(a: Streak?, b: Streak?) -> Bool {
+  a is some(first)
+    and b is some(second)
+    and identical(first.ellipse, second.ellipse)
+    and identical(first.charge, second.charge)
+    and first.pixel_count == second.pixel_count
+}
+
+proof fn descriptions_agree(
+  camera: Camera,
+  charges: [F32],
+  main: Int,
+  found: Streak?,
+  plain: Streak?,
+) {
+  require islands.is_main(camera, charges, main), describes_main_island(found, camera, charges)
+  require describes(plain, camera, island_alone(camera, charges, main))
+  claim have_same_light(found, plain)
+
+  islands.main_island_is_unique(camera, charges, main)
+  islands.lit_pixel_is_in_exactly_one_island(camera, charges, main, main, main)
+  prove every pixel in 0..charges.size {
+    is_lit(camera, island_alone(camera, charges, main), pixel)
+      == islands.share_island(camera, charges, main, pixel)
+  }
+
+  prove is_lit(camera, island_alone(camera, charges, main), main)
+  prove found is some(streak) and is_streak_of_island(streak, camera, charges, main)
+}
+
 // There's a streak exactly if a pixel is lit, and it's cut off exactly if one on the edge is. Its
 // numbers come from all the lit pixels, and from no others.
 spec fn describes(streak: Streak?, camera: Camera, charges: [F32]) -> Bool {
