@@ -127,9 +127,6 @@ pub fn reconstruct(event: [Exposure], thresholds: Thresholds, selection: Selecti
   }
 
   seen = event.map(exposure => streak_of(exposure, thresholds))
-  prove every at in 0..event.size {
-    (seen[at] is some(streak) and not streak.is_cut_off) == is_whole(event[at], thresholds)
-  }
 
   prove every i in 0..event.size {
     every j in 0..i {

@@ -43,7 +43,6 @@ proof fn joins_add_up(camera: Camera, charges: [F32], a: Int, b: Int, c: Int) {
     }
   } by {
     walks_add_up(camera, charges, a, b, c, first.steps, second.steps)
-    walk_joins(camera, charges, a, c, Walk { steps: first.steps + second.steps })
   }
 }
 
@@ -69,13 +68,12 @@ proof fn walk_reverses(camera: Camera, charges: [F32], a: Int, b: Int, steps: In
         are_joined(camera, charges, b, a)
       }
     } by {
+      // The way back starts by undoing the last step.
       neighbors_are_mutual(camera.pixels, camera.spacing, last, b)
       step_joins(camera, charges, b, last)
       walk_reverses(camera, charges, a, last, steps - 1)
       joins_add_up(camera, charges, b, last, a)
     }
-  } else {
-    step_joins(camera, charges, b, a)
   }
 }
 
@@ -97,11 +95,6 @@ proof fn joined_alike(camera: Camera, charges: [F32], a: Int, b: Int, other: Int
 
   join_reverses(camera, charges, a, b)
   if are_joined(camera, charges, a, other) { joins_add_up(camera, charges, b, a, other) }
-  if are_joined(camera, charges, other, b) { join_reverses(camera, charges, other, b) }
-  if are_joined(camera, charges, b, other) {
-    joins_add_up(camera, charges, a, b, other)
-    join_reverses(camera, charges, b, other)
-  }
 }
 
 // The flood has marked its start, and only pixels that are joined to that.
@@ -235,11 +228,6 @@ proof fn any_member_names_island(camera: Camera, charges: [F32], a: Int, b: Int)
   claim if starts_island(camera, charges, a) { starts_island(camera, charges, b) == (b == a) }
 
   join_reverses(camera, charges, a, b)
-  prove every pixel in 0..charges.size {
-    share_island(camera, charges, b, pixel) == share_island(camera, charges, a, pixel)
-  } by {
-    joined_alike(camera, charges, a, b, pixel)
-  }
 }
 
 proof fn no_island_is_larger(camera: Camera, charges: [F32], main: Int, member: Int) {

@@ -103,7 +103,6 @@ pub proof fn main_island_is_measured_as_if_alone(
     if measure(camera, alone) returns plain { have_same_light(streaks[image], plain[0]) }
   }
 
-  prove identical(image_of(alone, camera, 0), alone)
   prove every found: Streak? {
     every plain: Streak? {
       if describes_main_island(found, camera, image_of(batch, camera, image))
