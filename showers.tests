@@ -124,7 +124,8 @@ fn expect_sound_finding(camera: Camera, images: [[F32; 7]]) {
   clean(camera, thresholds, edit charges, List.filled(charges.size, F32(0)))
 
   selection = Selection { min_pixels: 2, max_roundness: 1.0, min_angle: 0.001, max_rival: 1.0 }
-  finding = find_direction(measure(camera, charges), selection)
+  options = MeasureOptions { main_island_only: each(false, true) }
+  finding = find_direction(measure(camera, charges, options), selection)
   expect if finding is :direction(found) {
     found.x.is_finite() and found.y.is_finite()
   } else {

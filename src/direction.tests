@@ -278,6 +278,12 @@ test "a max_rival of 0 trusts just the streaks that have no rival" {
   expect is_at(find_direction(seen, allowing(0.0)), 0.0, 0.0, 2)
 }
 
+test "a rival is judged at the largest pixel count too" {
+  most = Int.max_value()
+  expect find(with_rival(each(0, most / 2), most)) is :direction(_)
+  expect find(with_rival(most, most)) == :too_few_streaks
+}
+
 test "max_rival has to be from 0 to 1" {
   max_rival = each(-0.1, 1.1, F64.nan(), 0.0.nextafter(-1.0), 1.0.nextafter(2.0))
   expect find_direction(with_rival(3), allowing(max_rival)) fails :bad_selection
