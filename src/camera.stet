@@ -212,18 +212,19 @@ fn find_neighbors(pixels: [Pixel], spacing: F64, pixel: Size) -> List<Size> fail
     }
   }
 
+  (here, reach) = (pixels[pixel], squared(farthest_neighbor * spacing))
   var found = List<Size>()
   for other in 0..pixels.size {
     invariant found.size
       == range_list(0, other).count(done => are_beside(pixels, spacing, pixel, done))
 
+    // Most pixels are far away, so that test comes first.
+    apart = squared_gap(here, pixels[other])
+    if apart > reach and apart >= squared(nearest_second_ring * spacing) { continue }
     if other == pixel { continue }
 
-    apart = squared_gap(pixels[pixel], pixels[other])
-    reach = squared(farthest_neighbor * spacing)
-
     // `are_beside` says why the way back is tested too.
-    if apart <= reach and squared_gap(pixels[other], pixels[pixel]) <= reach {
+    if apart <= reach and squared_gap(pixels[other], here) <= reach {
       if apart <= squared(nearest_neighbor * spacing) { fail :off_the_honeycomb(pixel) }
       found.push(other)
     } else if apart < squared(nearest_second_ring * spacing) {
