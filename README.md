@@ -21,7 +21,7 @@ Include hosts/cpp/showers.hpp, and link libshowers.a. Before C++20, use dist/c/s
 std::vector<showers::StreakOrNone> process(const showers::Camera &camera, std::span<float> charges,
                                            std::span<const float> times) {
   camera.clean(charges, times, {.bright = 10, .dim = 5, .max_delay = 2});
-  return camera.measure(charges);  // One for each image.
+  return camera.measure(charges, {.main_island_only = true});  // One for each image.
 }
 
 // `streaks` has one event's streak from each telescope.
@@ -37,11 +37,12 @@ bool locate(std::span<const showers::StreakOrNone> streaks, double &x, double &y
 - **Positions are in degrees on the sky,** from where the telescopes all point, with the same x and y for every camera. So are the spacing between pixels, a streak's length, width and angle, and a direction.
 - **A batch** is any number of images from one camera, one after another, each with a float for every pixel. The times have the same layout, in memory of their own. Count them from the event's trigger, since a float can't tell nanoseconds apart beyond 16 ms.
 - **The thresholds** above are the defaults, in photoelectrons and nanoseconds. Each includes its own value.
-- **A streak is cut off** if it has a pixel on the edge. That's any pixel with fewer than six neighbors, any broken pixel beside one of those, and any pixel beside a broken pixel that's itself on the edge.
-- **A direction** is the weighted mean of the points where pairs of axes cross. By default a streak needs 3 pixels and a width under 0.9 of its length, and axes under 10 degrees apart are nearly parallel. Pass a `Selection` to change those.
+- **`main_island_only`** leaves stars and afterpulses out. Lit pixels that touch, or are joined by broken ones, make an island, and the streak is the island with the most pixels. That's a guess: **a star with more pixels than the shower is taken for it.** A streak's `stray_islands`, `stray_charge` and `rival_pixels` give the other islands' number, their total charge and the most pixels in any one. Without the option, all of an image's light makes its streak, and those three are 0.
+- **A streak is cut off** if it has a pixel on the edge. That's any pixel with fewer than six neighbors, any broken pixel beside one of those, and any pixel beside a broken pixel that's itself on the edge. A main island is also cut off by what may be its tail: another island that has a pixel on the edge, and shares a neighbor with it.
+- **A direction** is the weighted mean of the points where pairs of axes cross. By default a streak needs 3 pixels, a width under 0.9 of its length and a rival of at most 0.5 of its pixels, and axes under 10 degrees apart are nearly parallel. To change those, pass an edited copy of `showers_default_selection`. A `Selection` that leaves `max_rival` out has 0 there, and trusts no streak that has a stray island.
 - **Bad input** throws `showers::Refused`, with a message that says what's wrong. Several threads may use one camera at once.
 
-On one core, an event of four 1,027-pixel images takes about 17 microseconds. Building a camera compares every pair of pixels, which takes 4 ms for 2,000 of them and 10 s for 100,000.
+On one core, an event of four 1,027-pixel images takes about 15 microseconds, or 24 with `main_island_only`. With that option, an image that's full of light takes 30 to 50 ns for each pixel. Building a camera compares every pair of pixels, which takes 4 ms for 2,000 of them and 10 s for 100,000.
 
 ## What's proved
 **The camera**
@@ -54,18 +55,27 @@ On one core, an event of four 1,027-pixel images takes about 17 microseconds. Bu
 - A batch is accepted exactly if it has whole images, a time for each charge, finite charges in its working pixels, and sensible thresholds. A batch that's refused isn't changed, and one that's been cleaned can always be measured. The check of a batch's charges only blames a working pixel whose charge isn't finite.
 
 **Streaks**
-- A streak is made of exactly the working pixels whose charge is above zero. Its count is their number, its charge is their sum, and its ellipse follows the Hillas formulas, with each pixel at its own position and weighted by its whole charge.
-- It's marked as cut off exactly if one of those pixels is on the edge.
+- A pixel is lit if it works and its charge is above zero. An image has a streak exactly if it has a lit pixel, and measuring accepts the same batches with `main_island_only` as without it.
+- Without the option, a streak is made of exactly the lit pixels. Its count is their number, its charge is their sum, and its ellipse follows the Hillas formulas, with each pixel at its own position and weighted by its whole charge.
+- It's marked as cut off exactly if one of those pixels is on the edge, and its three numbers about stray light are 0.
+
+**Main islands**
+- Every lit pixel is in exactly one island, with all the others that a path of lit or broken neighbors joins it to.
+- The streak is the island with the most pixels, then the most charge, and then the earliest lit pixel. So no island has more pixels.
+- Its ellipse, charge and pixel count are bit for bit those that the image gives without the option, once the other islands are zeroed.
+- It's marked as cut off exactly if it has a pixel on the edge, or a tail there as described above.
+- Its three numbers about stray light are those of exactly the other islands.
 
 **Directions**
 - An event is accepted exactly if its selection and all its streaks' numbers are within the limits that NOTES.md gives. A streak that a refusal names is outside them.
 - It then has a direction exactly if two of its streaks are whole, pass the selection and aren't nearly parallel. The direction is the mean of just those pairs' crossings, with the weights that NOTES.md gives. The crossing of a nearly parallel pair is never worked out.
 - No selection trusts a streak whose width is 0.999 of its length or more.
 - An event has the very same finding as if its cut-off streaks had never been seen, provided that their numbers are in range. One that isn't refuses its event.
+- An event that's accepted has the very same finding as if its streaks with too large a rival had never been seen.
 
 **From raw charges to the finding** (proved.stet, which calls `clean`, `measure` and `find_direction` as a pipeline does)
-- An event that's accepted has a direction exactly if two of its images have no surviving pixel on the edge, and their streaks pass the selection and aren't nearly parallel.
-- Swapping an image that has a surviving pixel on the edge for a dark one doesn't change the finding, if the event is accepted both ways.
+- An event that's accepted has a direction exactly if two of its images are whole, and their streaks pass the selection and aren't nearly parallel. Without `main_island_only`, a whole image has survivors and none on the edge. With it, the survivors' main island has no pixel and no tail there.
+- Swapping an image that isn't whole for a dark one doesn't change the finding, if the event is accepted both ways.
 
 **Throughout**
 - The default thresholds and selection are those given above.
@@ -77,5 +87,7 @@ The claims about an ellipse and a direction say that the code gives the same bit
 - That the formulas give the true center, spread, axis and crossing, including the angles that decide what's parallel. They're compared with cases worked by hand, with other formulas on charges of up to 100,000 photoelectrons in a pixel, and with a simulated source, but not with real telescope data.
 - That `measure` never returns a streak whose numbers are out of range, so that a cut-off streak of its own never refuses an event, and that a direction is finite. The prover can't follow `hypot`, `atan2` or `sin`. The tests try the largest and smallest charges, on the widest camera and on tiny ones. `find_direction` checks each streak's ranges on every call.
 - That broken pixels can't make a flash that reaches the rim look whole, provided that its bright pixels are in one piece. The proofs only speak of the pixels that survive, and light on the rim that's too faint or too late to survive cuts nothing off.
+- That the main island is the shower. With a two-pixel star and an afterpulse in each simulated image, the error that 68% of directions stay within is less than 5% above a dark sky's. Moonlight isn't simulated.
+- That an image's time grows in proportion to the camera's pixels. It's timed on 331 and 10,981 pixels: all lit, a third lit and apart, and a third lit with the rest broken.
 - Which reason a refusal gives, and which pixel it names in a bad geometry.
 - The C++ wrapper, its defaults, its refusal of charges that overlap their times, and use from several threads. test/hosts.sh builds and runs hosts/cpp/tests.cpp and the pipeline.
