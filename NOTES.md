@@ -1,17 +1,19 @@
 # Notes
 
 ## Open questions about the spec
-None.
+- **Should a pair be used if its corrections make it nearly parallel?** The pointing ticket asks for the same pairs as without corrections, but SPEC.md says that nearly parallel axes never produce a direction. Axes at 0 and 10 degrees, turned by 5 and -5, don't cross at all. Rule 5 is kept, so such a pair is left out, and an event with no other pair is `nearly_parallel`. Two calibrations can therefore differ in their pairs, but only where a pair is nearer to min_angle than its two turns are to each other. A smaller limit for corrected axes would make that rarer.
 
 ## Rules that must always hold
 1. A dim pixel survives only beside a bright one that's close to it in time. Bright pixels and such dim ones are never lost, and everything else becomes zero.
 2. A survivor keeps its exact charge.
 3. A broken pixel never supports a neighbor.
 4. A streak that's cut off by the camera's edge, or whose rival is too large, never has any part in a direction.
-5. Nearly parallel axes never produce a direction.
+5. Nearly parallel axes never produce a direction, whether they're so as given or once corrected.
 6. A batch that's refused is left as it was, and a bad charge, time or setting never crashes the pipeline.
 7. With `main_island_only`, a streak's ellipse, charge and pixel count are bit for bit those that the image gives without it, once every island but the main one is zeroed.
 8. Every lit pixel is in exactly one island, and no island has more pixels than the streak.
+9. Corrections that are all zero give the very same finding as an empty list, which corrects nothing.
+10. A correction moves only its own telescope's streak.
 
 ## Other rules
 - A camera is refused unless it's a honeycomb: each pixel has one to six neighbors that are more than 0.8 and at most 1.2 spacings away, and no other pixel nearer than 1.5. At least one pixel has all six. Its x and y have to be within 90 degrees of the pointing, and its spacing above 0 and at most 90.
@@ -33,3 +35,6 @@ None.
 - A direction is an offset in the telescopes' common field of view, and is reported however far off it is. Its streak_count includes all that were trusted, even one that's nearly parallel to all the others.
 - A selection needs 2 <= min_pixels, 0 < max_roundness <= 1, 0.001 <= min_angle <= 90 and 0 <= max_rival <= 1. A max_roundness above 0.999 counts as 0.999, since a rounder streak may owe its axis only to rounding.
 - An event is refused if a streak has a number that no camera could have measured, even if that streak is cut off. A streak needs at least one pixel, an x and y within 180 degrees, 0 <= width <= length <= 180, an angle from -90 to 90, a charge from 1e-50 to 1e60, 0 or more stray islands, a stray charge from 0 to 1e60, and a rival from 0 to its pixel count.
+- An event's corrections are an empty list, or one for each telescope in the streaks' order, including those that saw nothing. Each turns its streak's center and axis about (0, 0), from +x toward +y, and then moves the center by its x and y. The axis may pass 90 or -90.
+- Streaks are checked and selected as they were given. A pair is used if its axes are min_angle apart both as given and as corrected, and its crossing and weight come from the corrected axes. The corrected angle between two axes is the given one plus the difference of their turns, so equal turns never lose a pair to rounding.
+- A correction needs an x and y from -1 to 1 and a turn from -5 to 5, even if its telescope saw nothing. An event's refusal gives the first of these that applies: a bad selection, the first bad streak, a list of corrections of the wrong length, and the first bad correction.
