@@ -31,20 +31,36 @@ pub proof fn default_selection_is_as_documented() {
     == Selection { min_pixels: 3, max_roundness: 0.9, min_angle: 10.0, max_rival: 0.5 }
 }
 
+// Undoes the bending of one telescope. Its streak's center and axis are first turned about (0, 0),
+// and then the center is moved. All of these are in degrees.
+pub data Correction {
+  // How far the center is moved, each from -1 to 1.
+  x: F64,
+  y: F64,
+  // From -5 to 5, measured from +x toward +y.
+  turn: F64,
+}
+
+const no_correction = Correction { x: 0.0, y: 0.0, turn: 0.0 }
+
 // x and y are in degrees, as a pixel's are. `streak_count` is how many streaks were trusted.
 pub data Direction { x: F64, y: F64, streak_count: Int }
 
 // It's normal for an event to have no direction, so that isn't a failure.
 pub type Finding = too_few_streaks | nearly_parallel | direction(Direction)
 
-// `bad_streak` holds the index of a streak that no camera could have measured.
-pub type BadEvent = bad_selection | bad_streak(Size)
+// `bad_streak` holds the index of a streak that no camera could have measured, and `bad_correction`
+// that of the first correction that's out of range.
+pub type BadEvent = bad_selection | bad_streak(Size) | wrong_correction_count | bad_correction(Size)
 
 BadEvent is Shown {
   fn text(self) -> Text {
     match self {
       :bad_selection => "the selection needs 2 <= min_pixels, 0 < max_roundness <= 1, {least_angle} <= min_angle <= 90 and 0 <= max_rival <= 1"
       :bad_streak(at) => "streak {at} has a number that's out of range"
+      :wrong_correction_count => "the event needs one correction for each telescope, or none at all"
+      :bad_correction(at) =>
+        "correction {at} needs an x and y from -1 to 1, and a turn from -5 to 5"
     }
   }
 }
@@ -56,8 +72,14 @@ const least_angle = 0.001
 const roundest = 0.999
 
 // Finds the direction of one event, from the streak that each telescope measured, if it saw one.
-// The telescopes have to point the same way, with their cameras' x and y lined up.
-export fn find_direction(streaks: [Streak?], selection: Selection) -> Finding fails BadEvent {
+// The telescopes have to point the same way, with their cameras' x and y lined up once corrected.
+// `corrections` is empty, or has one for each telescope. They don't change which streaks and pairs
+// are used, except that a pair is left out if they make it nearly parallel.
+export fn find_direction(
+  streaks: [Streak?],
+  selection: Selection,
+  corrections: [Correction] = [],
+) -> Finding fails BadEvent {
   claim succeeds == (is_sensible(selection) and every seen in streaks { could_be_measured(seen) })
   claim if fails :bad_streak(at) { not could_be_measured(streaks[at]) }
 
@@ -81,7 +103,15 @@ export fn find_direction(streaks: [Streak?], selection: Selection) -> Finding fa
     fail :bad_streak(at)
   }
 
-  intersect(trusted_axes(streaks, selection), selection.min_angle)
+  if not corrections.is_empty() and corrections.size != streaks.size {
+    fail :wrong_correction_count
+  }
+
+  if corrections.find_where(correction => not correction.is_valid()) is some(at) {
+    fail :bad_correction(at)
+  }
+
+  intersect(trusted_axes(streaks, selection, corrections), selection.min_angle)
 }
 
 // An event has the very same finding if a telescope whose streak is cut off had seen nothing. The
@@ -183,7 +213,7 @@ spec fn weighted_axis(seen: Streak?, selection: Selection) -> Axis? {
   if not is_trusted(streak, selection) { return none }
 
   Ellipse { x, y, length, width, angle } = streak.ellipse
-  Axis { x, y, angle, weight: streak.charge * (1.0 - width / length) }
+  Axis { x, y, angle, weight: streak.charge * (1.0 - width / length), given_angle: angle }
 }
 
 // A direction is the weighted mean of the crossings, bit for bit. This pins the formulas down. It
@@ -237,6 +267,8 @@ fn Selection.is_valid(self) -> Bool {
     and 0.0 <= @max_rival <= 1.0
 }
 
+fn Correction.is_valid(self) -> Bool { @x.abs() <= 1.0 and @y.abs() <= 1.0 and @turn.abs() <= 5.0 }
+
 // These ranges hold whatever `measure` can return, and keep the sums in `intersect` finite.
 fn is_plausible(streak: Streak) -> Bool {
   Ellipse { x, y, length, width, angle } = streak.ellipse
@@ -251,14 +283,22 @@ fn is_plausible(streak: Streak) -> Bool {
     and 0 <= streak.rival_pixels <= streak.pixel_count
 }
 
-// A line through (x, y), and how much it counts.
-data Axis { x: F64, y: F64, angle: F64, weight: F64 }
+// A line through (x, y), and how much it counts. Its angle is its streak's `given_angle` plus
+// `turn`.
+data Axis { x: F64, y: F64, angle: F64, weight: F64, given_angle: F64, turn: F64 = 0.0 }
 
-fn trusted_axes(streaks: [Streak?], selection: Selection) -> List<Axis> {
+fn trusted_axes(streaks: [Streak?], selection: Selection, corrections: [Correction]) -> List<Axis> {
+  require corrections.is_empty() or corrections.size == streaks.size
   claim identical(result, weighted_axes(streaks, selection))
   claim has_pair_apart(result, selection.min_angle) == has_usable_pair(streaks, selection)
 
-  streaks.filter_map(seen => selection.axis_of(seen))
+  var axes = List<Axis>()
+  for at, seen in streaks {
+    axis = selection.axis_of(seen) else continue
+    axes.push(if corrections.is_empty() { axis } else { corrections[at].apply(axis) })
+  }
+
+  axes
 }
 
 fn Selection.axis_of(self, seen: Streak?) -> Axis? {
@@ -273,7 +313,21 @@ fn Selection.axis_of(self, seen: Streak?) -> Axis? {
   if not F64(streak.rival_pixels) / F64(streak.pixel_count) <= @max_rival { return none }
 
   // A bright, narrow streak shows its axis best.
-  Axis { x, y, angle, weight: streak.charge * (1.0 - width / length) }
+  Axis { x, y, angle, weight: streak.charge * (1.0 - width / length), given_angle: angle }
+}
+
+fn Correction.apply(self, axis: Axis) -> Axis {
+  // Even adding zero can change a float's bits.
+  if self == no_correction { return axis }
+
+  (cos, sin) = (@turn.to_radians().cos(), @turn.to_radians().sin())
+  Axis {
+    ..axis,
+    x: axis.x * cos - axis.y * sin + @x,
+    y: axis.x * sin + axis.y * cos + @y,
+    angle: axis.angle + @turn,
+    turn: @turn,
+  }
 }
 
 // Averages the crossing points of all the pairs that aren't nearly parallel.
@@ -304,8 +358,7 @@ fn intersect(axes: [Axis], min_angle: F64) -> Finding {
       invariant has_crossing
         or every j in 0..other { not are_apart(a.angle, axes[j].angle, min_angle) }
 
-      between = (a.angle - b.angle).abs()
-      if not (between >= min_angle and 180.0 - between >= min_angle) { continue }
+      if not can_cross(a, b, min_angle) { continue }
 
       point = crossing(a, b)
       x += point.weight * point.x
@@ -317,6 +370,20 @@ fn intersect(axes: [Axis], min_angle: F64) -> Finding {
 
   if not has_crossing { return :nearly_parallel }
   :direction(Direction { x: x / weight, y: y / weight, streak_count: axes.size })
+}
+
+// Corrections never add a pair, and only take one away if they make it nearly parallel.
+fn can_cross(a: Axis, b: Axis, min_angle: F64) -> Bool {
+  given = a.given_angle - b.given_angle
+
+  // With `a.angle - b.angle`, equal turns could round a pair that's at the limit to just under it.
+  corrected = given + (a.turn - b.turn)
+  is_wide_angle(given, min_angle) and is_wide_angle(corrected, min_angle)
+}
+
+// Axes that have been turned can differ by more than 180 degrees.
+fn is_wide_angle(difference: F64, min_angle: F64) -> Bool {
+  difference.abs() >= min_angle and (180.0 - difference.abs()).abs() >= min_angle
 }
 
 data Crossing { x: F64, y: F64, weight: F64 }

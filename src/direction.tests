@@ -310,3 +310,101 @@ test "impossible stray light refuses its event, even if the streak is cut off" {
   )
   expect find([none, bad]) fails :bad_streak(1)
 }
+
+fn centered(x: F64, y: F64, angle: F64) -> Streak {
+  Streak {
+    ellipse: Ellipse { x, y, length: 0.3, width: 0.1, angle },
+    charge: 100.0,
+    pixel_count: 6,
+    is_cut_off: false,
+  }
+}
+
+const streak_a = centered(-1.0, 0.0, 0.0)
+const streak_b = centered(0.0, 1.0, 90.0)
+const streak_c = centered(1.0, 0.0, 45.0)
+
+fn moved(x: F64, y: F64, turn: F64 = 0.0) -> Correction { Correction { x, y, turn } }
+fn turned(turn: F64) -> Correction { moved(0.0, 0.0, turn) }
+
+fn find_corrected(seen: [Streak?], corrections: [Correction]) -> Finding {
+  find_direction(seen, default_selection, corrections)
+}
+
+// The direction is (x, y) to four places.
+fn rounds_to(finding: Finding, x: F64, y: F64, streak_count: Int) -> Bool {
+  finding is :direction(found)
+    and (found.x - x).abs() < 0.00005
+    and (found.y - y).abs() < 0.00005
+    and found.streak_count == streak_count
+}
+
+test "an empty list corrects nothing, and nor do zeros" {
+  corrections: List<Correction> = each([], [no_correction, no_correction])
+  expect is_at(find_corrected([streak_a, streak_b], corrections), 0.0, 0.0, 2)
+}
+
+test "a correction moves its streak's center" {
+  finding = find_corrected([streak_a, streak_b], [moved(0.3, 0.1), moved(-0.2, 0.4)])
+  expect is_at(finding, -0.2, 0.1, 2)
+}
+
+test "the turn comes first, and may pass 90" {
+  finding = find_corrected([streak_a, streak_b], [no_correction, moved(0.5, 0.5, turn: 5.0)])
+  expect rounds_to(finding, 0.5437, 0.0, 2)
+}
+
+test "the turn is about (0, 0)" {
+  seen: List<Streak?> = [centered(0.0, 1.0, 0.0), centered(2.0, 0.0, 90.0)]
+  expect is_at(find(seen), 2.0, 1.0, 2)
+  expect rounds_to(find_corrected(seen, [moved(0.1, 0.0, turn: 3.0); 2]), 2.0449, 1.1033, 2)
+}
+
+test "each telescope keeps its own correction when others are left out" {
+  seen: List<Streak?> = [none, streak_a, Streak { ..streak_c, is_cut_off: true }, streak_b]
+  corrections = [moved(1.0, 1.0, 5.0), moved(0.3, 0.1), moved(-1.0, -1.0, -5.0), moved(-0.2, 0.4)]
+  expect is_at(find_corrected(seen, corrections), -0.2, 0.1, 2)
+}
+
+test "pairs are weighted by their corrected axes" {
+  seen: List<Streak?> = [streak_a, streak_b, streak_c]
+  expect is_at(find(seen), 0.25, -0.25, 3)
+
+  finding = find_corrected(seen, [no_correction, no_correction, turned(5.0)])
+  expect rounds_to(finding, 0.2708, -0.2273, 3)
+}
+
+test "corrections never bring in a pair that was nearly parallel" {
+  expect find_corrected([streak_a, centered(0.0, 1.0, 9.0)], [turned(-5.0), turned(5.0)])
+    == :nearly_parallel
+}
+
+test "axes that are nearly parallel once corrected give no direction" {
+  (a, b) = each((0.0, 10.0), (85.0, -85.0))
+  seen: List<Streak?> = [centered(-1.0, 0.0, a), centered(0.0, 1.0, b)]
+  expect find(seen) is :direction(_)
+
+  turn = each(0.001, 4.999, 5.0)
+  expect find_corrected(seen, [turned(turn), turned(-turn)]) == :nearly_parallel
+}
+
+test "a list of corrections of the wrong length is refused" {
+  corrections = List.filled(each(1, 3), each(no_correction, turned(6.0)))
+  expect find_corrected([streak_a, streak_b], corrections) fails :wrong_correction_count
+  expect find_corrected([], corrections) fails :wrong_correction_count
+}
+
+test "the first bad correction is named, even if its telescope saw nothing" {
+  bad = each(moved(1.01, 0.0), moved(0.0, -1.01), turned(5.01), moved(F64.nan(), 0.0))
+  seen: List<Streak?> = [streak_a, streak_b, none]
+  expect find_corrected(seen, [no_correction, no_correction, bad]) fails :bad_correction(2)
+  expect find_corrected(seen, [no_correction, bad, bad]) fails :bad_correction(1)
+}
+
+test "a bad selection or streak is reported ahead of the corrections" {
+  bad = each(moved(1.01, 0.0), moved(0.0, -1.01), turned(5.01), moved(F64.nan(), 0.0))
+  corrections: List<Correction> = each([no_correction, no_correction, bad], [no_correction])
+  seen: List<Streak?> = [streak_a, centered(0.0, 1.0, 91.0), none]
+  expect find_corrected(seen, corrections) fails :bad_streak(1)
+  expect find_direction(seen, allowing(2.0), corrections) fails :bad_selection
+}

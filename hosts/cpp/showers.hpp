@@ -21,6 +21,7 @@ using MeasureOptions = showers_MeasureOptions;
 using Streak = showers_Streak;
 using StreakOrNone = showers_StreakOrNone;
 using Selection = showers_Selection;
+using Correction = showers_Correction;
 using Finding = showers_Finding;
 
 // Thrown when the library refuses its input. Nothing has been changed.
@@ -97,10 +98,12 @@ class Camera {
 };
 
 // Intersects the axes of one event's streaks. The finding only has a direction if its kind is
-// showers_Finding_direction.
+// showers_Finding_direction. `corrections` is empty, or has one for each of `streaks`.
 inline Finding find_direction(std::span<const StreakOrNone> streaks,
-                              const Selection &selection = showers_default_selection) {
-  auto outcome = showers_find_direction({streaks.data(), streaks.size()}, &selection);
+                              const Selection &selection = showers_default_selection,
+                              std::span<const Correction> corrections = {}) {
+  auto outcome = showers_find_direction({streaks.data(), streaks.size()}, &selection,
+                                        {corrections.data(), corrections.size()});
   if (outcome.kind == showers_FindingOrBadEvent_failed) {
     detail::refuse(showers_describe_event(&outcome.failed));
   }
