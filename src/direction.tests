@@ -130,16 +130,23 @@ test "the direction is the point that's nearest to all the axes" (seed: u32) {
 }
 
 // This finds each crossing from the lines' equations, and tells parallel axes by their sine.
-fn plain_direction(streaks: [Streak]) -> (F64, F64)? {
-  lines = streaks.map(streak => {
+fn plain_direction(streaks: [(Streak, Correction)]) -> (F64, F64)? {
+  lines = streaks.map(((streak, correction)) => {
     Ellipse { x, y, length, width, angle } = streak.ellipse
-    (a, b) = (-angle.to_radians().sin(), angle.to_radians().cos())
-    (a, b, a * x + b * y, streak.charge * (length - width) / length)
+
+    // A turn about (0, 0) keeps a line's distance from there.
+    distance = y * angle.to_radians().cos() - x * angle.to_radians().sin()
+    heading = (angle + correction.turn).to_radians()
+    (a, b) = (-heading.sin(), heading.cos())
+    c = distance + a * correction.x + b * correction.y
+    (a, b, c, streak.charge * (length - width) / length, angle)
   })
 
   var x = 0.0, y = 0.0, total = 0.0
-  for (a1, b1, c1, weight1) in lines {
-    for (a2, b2, c2, weight2) in lines {
+  for (a1, b1, c1, weight1, given1) in lines {
+    for (a2, b2, c2, weight2, given2) in lines {
+      if (given1 - given2).to_radians().sin().abs() < 10.0.to_radians().sin() { continue }
+
       sine = a1 * b2 - a2 * b1
       if sine < 10.0.to_radians().sin() { continue }
 
@@ -152,8 +159,16 @@ fn plain_direction(streaks: [Streak]) -> (F64, F64)? {
   if total == 0.0 { none } else { (x / total, y / total) }
 }
 
+fn random_correction(edit rng: random.Rng) -> Correction {
+  Correction {
+    x: rng.float() * 2.0 - 1.0,
+    y: rng.float() * 2.0 - 1.0,
+    turn: rng.float() * 10.0 - 5.0,
+  }
+}
+
 test "an event of any size and brightness has the plain model's direction" (seed: u32) {
-  var rng = random.new(seed), seen = List<Streak?>(), trusted = List<Streak>()
+  var rng = random.new(seed), seen = List<Streak?>(), trusted = List<(Streak, Int)>()
   for _ in 0..rng.below(each(6, 100)) {
     charge = 10.0.pow(rng.float() * 6.0)
     var streak = through(rng.float(), rng.float(), rng.float() * 180.0 - 90.0, charge)
@@ -161,20 +176,31 @@ test "an event of any size and brightness has the plain model's direction" (seed
     streak.pixel_count = 1 + rng.below(12)
     streak.is_cut_off = rng.below(5) == 0
     if rng.below(3) == 0 { streak.rival_pixels = rng.below(streak.pixel_count + 1) }
-    seen.push(streak)
-    if rng.below(4) == 0 { seen.push(none) }
     if streak.ellipse.width < 0.18
         and streak.pixel_count > 2
         and not streak.is_cut_off
         and 2 * streak.rival_pixels <= streak.pixel_count {
-      trusted.push(streak)
+      trusted.push((streak, seen.size))
     }
+
+    seen.push(streak)
+    if rng.below(4) == 0 { seen.push(none) }
   }
 
+  expect_plain_finding(find(seen), trusted.map(((streak, _)) => (streak, no_correction)))
+
+  corrections = seen.map(_ => random_correction(edit rng))
+  expect_plain_finding(
+    find_corrected(seen, corrections),
+    trusted.map(((streak, at)) => (streak, corrections[at])),
+  )
+}
+
+fn expect_plain_finding(finding: Finding, trusted: [(Streak, Correction)]) {
   if plain_direction(trusted) is some((x, y)) {
-    expect is_at(find(seen), x, y, trusted.size)
+    expect is_at(finding, x, y, trusted.size)
   } else {
-    expect find(seen) == if trusted.size < 2 { :too_few_streaks } else { :nearly_parallel }
+    expect finding == if trusted.size < 2 { :too_few_streaks } else { :nearly_parallel }
   }
 }
 
@@ -386,6 +412,52 @@ test "axes that are nearly parallel once corrected give no direction" {
 
   turn = each(0.001, 4.999, 5.0)
   expect find_corrected(seen, [turned(turn), turned(-turn)]) == :nearly_parallel
+}
+
+test "a pair that's nearly parallel once corrected isn't averaged in with the others" {
+  // The first two end up 2 degrees apart, and meet the third at (0, -1) and (0, 1).
+  seen: List<Streak?> = [centered(0.0, 0.0, 6.0), centered(0.0, 0.0, -6.0), streak_b]
+  corrections = [moved(0.0, -1.0, turn: -5.0), moved(0.0, 1.0, turn: 5.0), no_correction]
+  expect is_at(find_corrected(seen, corrections), 0.0, 0.0, 3)
+}
+
+test "axes that are turned past each other still cross, even across the vertical" {
+  (a, b) = each((-1.0, 1.0), (89.0, -89.0))
+  seen: List<Streak?> = [through(0.0, 0.0, a), through(0.0, 0.0, b)]
+  selection = Selection { ..default_selection, min_angle: 2.0 }
+  corrections = [moved(0.1, 0.2, turn: 5.0), moved(0.1, 0.2, turn: -5.0)]
+  expect is_at(find_direction(seen, selection, corrections), 0.1, 0.2, 2)
+}
+
+test "equal turns keep a pair that's exactly 10 degrees apart" {
+  (a, b) = each((0.0, 10.0), (30.0, 40.0), (85.0, -85.0))
+  correction = moved(0.1, 0.2, turn: F64(each(-50..51)) / 10.0)
+  finding = find_corrected([through(0.0, 0.0, a), through(0.0, 0.0, b)], [correction; 2])
+  expect is_at(finding, 0.1, 0.2, 2)
+}
+
+test "the most extreme corrections give a finite direction, though the centers leave their range" {
+  a = Streak { ..centered(-180.0, 180.0, 90.0), charge: each(1e-50, 1e60) }
+  (angle, turn) = each((0.0, -5.0), (89.998, 5.0), (-80.002, -5.0), (-79.998, -5.0))
+  b = Streak { ..centered(180.0, -180.0, angle), charge: each(1e-50, 1e60) }
+  selection = Selection { ..default_selection, min_angle: 0.001 }
+  finding = find_direction([a, b], selection, [moved(-1.0, 1.0, 5.0), moved(1.0, -1.0, turn)])
+  expect finding is :direction(found) and found.x.is_finite() and found.y.is_finite()
+}
+
+test "a correction's limits include their ends, and nothing beyond" {
+  sign = each(-1.0, 1.0)
+  var correction = moved(sign, sign, turn: sign * 5.0)
+  expect find_corrected([none], [correction]) == :too_few_streaks
+
+  beyond = each(1.0.nextafter(2.0), F64.infinity(), F64.nan())
+  match each(0..3) {
+    0 => correction.x *= beyond
+    1 => correction.y *= beyond
+    else => correction.turn *= beyond
+  }
+
+  expect find_corrected([none], [correction]) fails :bad_correction(0)
 }
 
 test "a list of corrections of the wrong length is refused" {
