@@ -3,6 +3,7 @@
 
 #include <array>
 #include <cmath>
+#include <complex>
 #include <numbers>
 #include <random>
 #include <vector>
@@ -23,6 +24,18 @@ inline std::vector<showers::Pixel> hexagon(int rings) {
       pixels.push_back(
           {.x = spacing * (q + r / 2.0), .y = spacing * r * std::sqrt(0.75), .is_broken = false});
     }
+  }
+  return pixels;
+}
+
+// Returns where the pixels really look, in a camera that needs this correction.
+inline std::vector<showers::Pixel> bent(std::vector<showers::Pixel> pixels,
+                                        showers::Correction correction) {
+  const auto turn = std::polar(1.0, correction.turn * std::numbers::pi / 180);
+  for (auto &pixel : pixels) {
+    auto turned = std::complex(pixel.x, pixel.y) * turn;
+    pixel.x = turned.real() + correction.x;
+    pixel.y = turned.imag() + correction.y;
   }
   return pixels;
 }

@@ -183,6 +183,22 @@ static void leaves_out_a_streak_with_a_large_rival() {
          "streak 1 has a number that's out of range");
 }
 
+static void corrects_each_telescope() {
+  std::vector<showers::StreakOrNone> event = {streak_at(-1, 0, 0), streak_at(0, 1, 90), {}};
+  std::vector<showers::Correction> corrections = {{}, {.x = 0.5, .y = 0.5, .turn = 5}, {}};
+  auto find = [&] { return showers::find_direction(event, showers_default_selection, corrections); };
+  auto finding = find();
+  EXPECT(finding.kind == showers_Finding_direction && finding.direction.streak_count == 2);
+  EXPECT(std::hypot(finding.direction.x - 0.5437, finding.direction.y) < 0.00005);
+
+  corrections[2].x = NAN;
+  EXPECT(refusal(find) == "correction 2 needs an x and y from -1 to 1, and a turn from -5 to 5");
+  corrections.pop_back();
+  EXPECT(refusal(find) == "the event needs one correction for each telescope, or none at all");
+  event[1].value.ellipse.angle = 91;
+  EXPECT(refusal(find) == "streak 1 has a number that's out of range");
+}
+
 // The wrapper supplies these when a caller leaves them out.
 static void uses_the_documented_defaults() {
   showers::Camera camera(hexagon(1), spacing);
@@ -314,6 +330,52 @@ static void finds_a_simulated_source_through_stray_light() {
   EXPECT(usual_error(main_islands) < 1.05 * usual_error(dark_sky));
 }
 
+// For each event, each camera is shifted by about 0.05 degrees and turned by up to 1.
+static void finds_a_simulated_source_through_bent_telescopes() {
+  constexpr int events = 2000;
+  constexpr simulation::Point source = {-0.4, 0.7};
+  const auto pixels = hexagon(26);
+  const showers::Camera camera(pixels, spacing);
+
+  std::mt19937 random(3);
+  std::uniform_real_distribution<double> ground(-200, 200), turn(-1, 1);
+  std::normal_distribution<double> shift(0, 0.05);
+  auto see = [&](simulation::Point impact, showers::Correction bend) {
+    simulation::Batch batch;
+    simulation::add_image(batch, simulation::bent(pixels, bend), source, impact, 350, random);
+    camera.clean(batch.charges, batch.times);
+    return camera.measure(batch.charges)[0];
+  };
+  auto add_error = [&](std::vector<double> &errors, const showers::Finding &finding) {
+    if (finding.kind != showers_Finding_direction) return;
+    errors.push_back(std::hypot(finding.direction.x - source.x, finding.direction.y - source.y));
+  };
+
+  std::vector<double> rigid, uncorrected, corrected;
+  for (int event = 0; event < events; event++) {
+    const simulation::Point impact = {ground(random), ground(random)};
+    std::vector<showers::StreakOrNone> ideal, seen;
+    std::vector<showers::Correction> bends;
+    for (auto telescope : simulation::telescopes) {
+      const simulation::Point from_telescope = {impact.x - telescope.x, impact.y - telescope.y};
+      bends.push_back({.x = shift(random), .y = shift(random), .turn = turn(random)});
+      ideal.push_back(see(from_telescope, {}));
+      seen.push_back(see(from_telescope, bends.back()));
+    }
+    add_error(rigid, showers::find_direction(ideal));
+    add_error(uncorrected, showers::find_direction(seen));
+    add_error(corrected, showers::find_direction(seen, showers_default_selection, bends));
+  }
+
+  auto usual_error = [&](std::vector<double> errors) {
+    EXPECT(errors.size() > 0.9 * events);
+    std::ranges::sort(errors);
+    return errors[errors.size() * 68 / 100];
+  };
+  EXPECT(usual_error(uncorrected) > 1.4 * usual_error(rigid));
+  EXPECT(usual_error(corrected) < 1.1 * usual_error(rigid));
+}
+
 // Returns the fewest seconds that measuring a batch's main islands takes, in several tries.
 static double time_to_measure(const showers::Camera &camera, std::span<const float> charges) {
   double least = INFINITY;
@@ -378,11 +440,13 @@ int main() {
   measures_each_image();
   intersects_axes();
   leaves_out_a_streak_with_a_large_rival();
+  corrects_each_telescope();
   uses_the_documented_defaults();
   weighs_a_bright_shower_in_full();
   finds_a_simulated_source_on_four_threads({.main_island_only = false});
   finds_a_simulated_source_on_four_threads({.main_island_only = true});
   finds_a_simulated_source_through_stray_light();
+  finds_a_simulated_source_through_bent_telescopes();
   measures_a_large_camera_that_is_full_of_light();
   takes_time_in_proportion_to_the_pixels();
   std::puts("The C++ tests passed.");
