@@ -5,7 +5,10 @@ import ./showers
 import ./src/batch { image_of, is_readable }
 import ./src/camera { Camera, is_edge_pixel }
 import ./src/cleaning { Thresholds, clean, make_sense, should_survive }
-import ./src/direction { Finding, Selection, can_intersect, find_direction, is_sensible }
+import ./src/direction {
+  Correction, Finding, Selection, are_acceptable, can_intersect, find_direction, is_sensible,
+  only_whole_streaks_count, turn_between,
+}
 import ./src/islands { has_tail, is_main, reaches_edge }
 import ./src/streaks { MeasureOptions, Streak, could_be_measured, measure }
 
@@ -64,14 +67,16 @@ spec fn is_clear_of_edge(exposure: Exposure, thresholds: Thresholds) -> Bool {
     }
 }
 
-// The streaks pass the selection and aren't nearly parallel, however they're marked.
-spec fn have_good_axes(a: Streak?, b: Streak?, selection: Selection) -> Bool {
+// The streaks pass the selection and aren't nearly parallel before or after the turn, however
+// they're marked.
+spec fn have_good_axes(a: Streak?, b: Streak?, selection: Selection, turn: F64) -> Bool {
   a is some(first)
     and b is some(second)
     and can_intersect(
       Streak { ..first, is_cut_off: false },
       Streak { ..second, is_cut_off: false },
       selection,
+      turn,
     )
 }
 
@@ -96,11 +101,18 @@ pub fn streak_of(exposure: Exposure, thresholds: Thresholds) -> Streak? {
   measure(exposure.camera, charges, exposure.options)[exposure.image]
 }
 
-pub fn reconstruct(event: [Exposure], thresholds: Thresholds, selection: Selection) -> Finding {
+pub fn reconstruct(
+  event: [Exposure],
+  thresholds: Thresholds,
+  selection: Selection,
+  corrections: [Correction] = [],
+) -> Finding {
   claim succeeds
-    == (is_sensible(selection) and every exposure in event {
-      streak_of(exposure, thresholds) returns seen and could_be_measured(seen)
-    })
+    == (is_sensible(selection)
+      and are_acceptable(corrections, event.size)
+      and every exposure in event {
+        streak_of(exposure, thresholds) returns seen and could_be_measured(seen)
+      })
 
   // A direction always takes two images whose streaks stay clear of the edge.
   claim if succeeds and result is :direction(_) {
@@ -121,6 +133,7 @@ pub fn reconstruct(event: [Exposure], thresholds: Thresholds, selection: Selecti
             streak_of(event[i], thresholds),
             streak_of(event[j], thresholds),
             selection,
+            turn_between(corrections, i, j),
           )
       }
     }
@@ -130,18 +143,19 @@ pub fn reconstruct(event: [Exposure], thresholds: Thresholds, selection: Selecti
 
   prove every i in 0..event.size {
     every j in 0..i {
-      can_intersect(seen[i], seen[j], selection)
+      can_intersect(seen[i], seen[j], selection, turn_between(corrections, i, j))
         == (is_whole(event[i], thresholds)
           and is_whole(event[j], thresholds)
           and have_good_axes(
             streak_of(event[i], thresholds),
             streak_of(event[j], thresholds),
             selection,
+            turn_between(corrections, i, j),
           ))
     }
   }
 
-  find_direction(seen, selection)
+  find_direction(seen, selection, corrections)
 }
 
 // An image whose streak is cut off can be swapped for a dark one, or for any other that's cut off.
@@ -151,13 +165,26 @@ pub proof fn cut_off_image_has_no_part(
   b: [Exposure],
   thresholds: Thresholds,
   selection: Selection,
+  corrections: [Correction],
 ) {
   require a.size == b.size
   require every at in 0..a.size {
     identical(a[at], b[at]) or not (is_whole(a[at], thresholds) or is_whole(b[at], thresholds))
   }
 
-  claim if reconstruct(a, thresholds, selection) returns first {
-    if reconstruct(b, thresholds, selection) returns second { identical(first, second) }
+  claim if reconstruct(a, thresholds, selection, corrections) returns first {
+    if reconstruct(b, thresholds, selection, corrections) returns second {
+      identical(first, second)
+    }
+  }
+
+  if reconstruct(a, thresholds, selection, corrections) returns _
+      and reconstruct(b, thresholds, selection, corrections) returns _ {
+    only_whole_streaks_count(
+      a.map(exposure => streak_of(exposure, thresholds)),
+      b.map(exposure => streak_of(exposure, thresholds)),
+      selection,
+      corrections,
+    )
   }
 }

@@ -4,6 +4,8 @@
 import ./ellipse { Ellipse }
 import ./streaks { Streak, could_be_measured }
 
+part direction_lemmas
+
 // Says which axes can be trusted.
 pub data Selection {
   // The fewest pixels that a streak may have.
@@ -80,8 +82,23 @@ export fn find_direction(
   selection: Selection,
   corrections: [Correction] = [],
 ) -> Finding fails BadEvent {
-  claim succeeds == (is_sensible(selection) and every seen in streaks { could_be_measured(seen) })
+  spec is_good_event = is_sensible(selection) and every seen in streaks { could_be_measured(seen) }
+
+  claim succeeds == (is_good_event and are_acceptable(corrections, streaks.size))
   claim if fails :bad_streak(at) { not could_be_measured(streaks[at]) }
+
+  // The corrections are only blamed if the selection and the streaks are good.
+  claim (fails :wrong_correction_count)
+    == (is_good_event and corrections.size != 0 and corrections.size != streaks.size)
+  claim if is_good_event and corrections.size == streaks.size {
+    succeeds or fails :bad_correction(_)
+  }
+
+  claim if fails :bad_correction(at) {
+    is_good_event
+      and not is_in_range(corrections[at])
+      and every earlier in 0..at { is_in_range(corrections[earlier]) }
+  }
 
   // Whatever the selection, round light has no axis.
   claim if succeeds and result is :direction(found) {
@@ -91,11 +108,11 @@ export fn find_direction(
   // A selection can narrow the rule about parallel axes only this far.
   claim if succeeds { selection.min_angle >= 0.001 }
   claim if succeeds {
-    (result is :direction(_)) == has_usable_pair(streaks, selection)
+    (result is :direction(_)) == has_usable_pair(streaks, selection, corrections)
   }
 
   claim if succeeds {
-    is_finding_of(result, weighted_axes(streaks, selection), selection.min_angle)
+    is_finding_of(result, weighted_axes(streaks, selection, corrections), selection.min_angle)
   }
 
   if not selection.is_valid() { fail :bad_selection }
@@ -116,22 +133,32 @@ export fn find_direction(
 
 // An event has the very same finding if a telescope whose streak is cut off had seen nothing. The
 // one exception is a streak that no camera could have measured, which refuses its event.
-pub proof fn cut_off_streak_has_no_part(seen: [Streak?], without: [Streak?], selection: Selection) {
+pub proof fn cut_off_streak_has_no_part(
+  seen: [Streak?],
+  without: [Streak?],
+  selection: Selection,
+  corrections: [Correction],
+) {
   require without.size == seen.size
   require every at in 0..seen.size {
     identical(without[at], seen[at])
       or (without[at] is none and seen[at] is some(streak) and streak.is_cut_off)
   }
 
-  claim if find_direction(seen, selection) returns finding {
-    identical(find_direction(without, selection), finding)
+  claim if find_direction(seen, selection, corrections) returns finding {
+    identical(find_direction(without, selection, corrections), finding)
   }
 
   claim if every streak in seen { could_be_measured(streak) } {
-    if find_direction(without, selection) returns finding {
-      identical(find_direction(seen, selection), finding)
+    if find_direction(without, selection, corrections) returns finding {
+      identical(find_direction(seen, selection, corrections), finding)
     }
   }
+
+  prove identical(
+    axes_by_telescope(seen, selection, corrections),
+    axes_by_telescope(without, selection, corrections),
+  )
 }
 
 // The same goes for a streak whose rival is too large.
@@ -139,6 +166,7 @@ pub proof fn doubtful_streak_has_no_part(
   seen: [Streak?],
   without: [Streak?],
   selection: Selection,
+  corrections: [Correction],
 ) {
   require without.size == seen.size
   require every at in 0..seen.size {
@@ -148,9 +176,14 @@ pub proof fn doubtful_streak_has_no_part(
         and not has_small_rival(streak, selection))
   }
 
-  claim if find_direction(seen, selection) returns finding {
-    identical(find_direction(without, selection), finding)
+  claim if find_direction(seen, selection, corrections) returns finding {
+    identical(find_direction(without, selection, corrections), finding)
   }
+
+  prove identical(
+    axes_by_telescope(seen, selection, corrections),
+    axes_by_telescope(without, selection, corrections),
+  )
 }
 
 pub spec fn is_sensible(selection: Selection) -> Bool {
@@ -161,19 +194,48 @@ pub spec fn is_sensible(selection: Selection) -> Bool {
     and 0.0 <= max_rival <= 1.0
 }
 
-spec fn has_usable_pair(streaks: [Streak?], selection: Selection) -> Bool {
+pub spec fn are_acceptable(corrections: [Correction], telescope_count: Int) -> Bool {
+  (corrections.size == 0 or corrections.size == telescope_count)
+    and every correction in corrections { is_in_range(correction) }
+}
+
+spec fn is_in_range(correction: Correction) -> Bool {
+  Correction { x, y, turn } = correction
+  -1.0 <= x <= 1.0 and -1.0 <= y <= 1.0 and -5.0 <= turn <= 5.0
+}
+
+spec fn is_zero(correction: Correction) -> Bool {
+  correction.x == 0.0 and correction.y == 0.0 and correction.turn == 0.0
+}
+
+pub spec fn correction_of(corrections: [Correction], telescope: Int) -> Correction {
+  corrections.get(telescope) else Correction { x: 0.0, y: 0.0, turn: 0.0 }
+}
+
+spec fn has_usable_pair(
+  streaks: [Streak?],
+  selection: Selection,
+  corrections: [Correction],
+) -> Bool {
   any i in 0..streaks.size {
-    any j in 0..i { can_intersect(streaks[i], streaks[j], selection) }
+    any j in 0..i {
+      can_intersect(streaks[i], streaks[j], selection, turn_between(corrections, i, j))
+    }
   }
 }
 
-// Both streaks are whole and can be trusted, and their axes are apart whichever way each one runs.
-pub spec fn can_intersect(a: Streak?, b: Streak?, selection: Selection) -> Bool {
+// Returns how much further telescope `i` is turned than telescope `j`.
+pub spec fn turn_between(corrections: [Correction], i: Int, j: Int) -> F64 {
+  correction_of(corrections, i).turn - correction_of(corrections, j).turn
+}
+
+// Both streaks are whole and can be trusted, and their axes are apart before and after the turn.
+pub spec fn can_intersect(a: Streak?, b: Streak?, selection: Selection, turn: F64) -> Bool {
   a is some(first)
     and b is some(second)
     and is_trusted(first, selection)
     and is_trusted(second, selection)
-    and are_apart(first.ellipse.angle, second.ellipse.angle, selection.min_angle)
+    and stay_apart(first.ellipse.angle - second.ellipse.angle, turn, selection.min_angle)
 }
 
 spec fn is_trusted(streak: Streak, selection: Selection) -> Bool {
@@ -194,17 +256,53 @@ spec fn is_elongated(streak: Streak) -> Bool {
 
 spec fn has_pair_apart(axes: [Axis], min_angle: F64) -> Bool {
   any i in 0..axes.size {
-    any j in 0..i { are_apart(axes[i].angle, axes[j].angle, min_angle) }
+    any j in 0..i { is_usable_pair(axes[i], axes[j], min_angle) }
   }
 }
 
-spec fn are_apart(a: F64, b: F64, min_angle: F64) -> Bool {
-  (a - b).abs() >= min_angle and 180.0 - (a - b).abs() >= min_angle
+spec fn is_usable_pair(a: Axis, b: Axis, min_angle: F64) -> Bool {
+  stay_apart(a.given_angle - b.given_angle, a.turn - b.turn, min_angle)
 }
 
-// Returns the axis of each streak that's trusted.
-spec fn weighted_axes(streaks: [Streak?], selection: Selection) -> [Axis] {
-  streaks.filter_map(seen => weighted_axis(seen, selection))
+spec fn stay_apart(difference: F64, turn: F64, min_angle: F64) -> Bool {
+  are_apart(difference, min_angle) and are_apart(difference + turn, min_angle)
+}
+
+// Two axes whose angles have this difference are apart, whichever way each one runs.
+spec fn are_apart(difference: F64, min_angle: F64) -> Bool {
+  difference.abs() >= min_angle and (180.0 - difference.abs()).abs() >= min_angle
+}
+
+// Returns the corrected axis of each streak that's trusted.
+spec fn weighted_axes(
+  streaks: [Streak?],
+  selection: Selection,
+  corrections: [Correction],
+) -> [Axis] {
+  axes_by_telescope(streaks, selection, corrections).filter_map(axis => axis)
+}
+
+spec fn axes_by_telescope(
+  streaks: [Streak?],
+  selection: Selection,
+  corrections: [Correction],
+) -> [Axis?] {
+  range_list(0, streaks.size)
+    .map(at => corrected_axis(streaks[at], selection, correction_of(corrections, at)))
+}
+
+spec fn corrected_axis(seen: Streak?, selection: Selection, correction: Correction) -> Axis? {
+  given = weighted_axis(seen, selection) else return none
+  if is_zero(correction) { return given }
+
+  radians = correction.turn.to_radians()
+  Axis {
+    ..given,
+    x: (given.x * radians.cos() - given.y * radians.sin()) + correction.x,
+    y: (given.x * radians.sin() + given.y * radians.cos()) + correction.y,
+    angle: given.angle + correction.turn,
+    turn: correction.turn,
+  }
 }
 
 // An axis counts by its streak's whole charge.
@@ -240,7 +338,7 @@ spec fn sum_crossings(axes: [Axis], min_angle: F64, i: Int, j: Int) -> Sums {
   if j <= 0 { return sum_crossings(axes, min_angle, i - 1, i - 1) }
 
   sums = sum_crossings(axes, min_angle, i, j - 1)
-  if j <= i < axes.size and are_apart(axes[i].angle, axes[j - 1].angle, min_angle) {
+  if j <= i < axes.size and is_usable_pair(axes[i], axes[j - 1], min_angle) {
     with_crossing(sums, axes[i], axes[j - 1])
   } else {
     sums
@@ -289,15 +387,21 @@ data Axis { x: F64, y: F64, angle: F64, weight: F64, given_angle: F64, turn: F64
 
 fn trusted_axes(streaks: [Streak?], selection: Selection, corrections: [Correction]) -> List<Axis> {
   require corrections.is_empty() or corrections.size == streaks.size
-  claim identical(result, weighted_axes(streaks, selection))
-  claim has_pair_apart(result, selection.min_angle) == has_usable_pair(streaks, selection)
+  claim identical(result, weighted_axes(streaks, selection, corrections))
+  claim has_pair_apart(result, selection.min_angle)
+    == has_usable_pair(streaks, selection, corrections)
+
+  spec all = axes_by_telescope(streaks, selection, corrections)
 
   var axes = List<Axis>()
   for at, seen in streaks {
+    invariant identical(axes, all[..at].filter_map(axis => axis))
+
     axis = selection.axis_of(seen) else continue
     axes.push(if corrections.is_empty() { axis } else { corrections[at].apply(axis) })
   }
 
+  proof axes_pair_as_their_streaks_do(streaks, selection, corrections)
   axes
 }
 
@@ -336,7 +440,7 @@ fn intersect(axes: [Axis], min_angle: F64) -> Finding {
   claim is_finding_of(result, axes, min_angle)
 
   // A nearly parallel pair isn't averaged in, even if other pairs give a direction.
-  claim before crossing(a, b) { are_apart(a.angle, b.angle, min_angle) }
+  claim before crossing(a, b) { is_usable_pair(a, b, min_angle) }
 
   if axes.size < 2 { return :too_few_streaks }
 
@@ -346,17 +450,16 @@ fn intersect(axes: [Axis], min_angle: F64) -> Finding {
 
     // Without the invariants about `has_crossing`, the proof needs a long search.
     invariant has_crossing or every i in 0..at {
-      every j in 0..i { not are_apart(axes[i].angle, axes[j].angle, min_angle) }
+      every j in 0..i { not is_usable_pair(axes[i], axes[j], min_angle) }
     }
 
     for other, b in axes[..at] {
       invariant identical(Sums { x, y, weight }, sum_crossings(axes, min_angle, at, other))
       invariant has_crossing or every i in 0..at {
-        every j in 0..i { not are_apart(axes[i].angle, axes[j].angle, min_angle) }
+        every j in 0..i { not is_usable_pair(axes[i], axes[j], min_angle) }
       }
 
-      invariant has_crossing
-        or every j in 0..other { not are_apart(a.angle, axes[j].angle, min_angle) }
+      invariant has_crossing or every j in 0..other { not is_usable_pair(a, axes[j], min_angle) }
 
       if not can_cross(a, b, min_angle) { continue }
 
