@@ -37,3 +37,15 @@ test "an afterpulse on the far rim only takes its image out if all the light is 
   row.options.main_island_only = true
   expect find([row, diagonal]) is :direction(found) and (found.x - spacing).hypot(found.y) < 1e-12
 }
+
+test "an image that's cut off takes its correction out with it" {
+  event = [
+    expose(bright([cell(-4, 0), cell(-3, 0), cell(-2, 0)])),
+    expose(bright([cell(-3, 0), cell(-2, 0), cell(-1, 0)])),
+    expose(bright([cell(1, -3), cell(1, -2), cell(1, -1)])),
+  ]
+  shift = Correction { x: 0.1, y: 0.2, turn: 0.0 }
+  corrections = [Correction { x: -1.0, y: 1.0, turn: 5.0 }, shift, shift]
+  expect reconstruct(event, default_thresholds, default_selection, corrections) is :direction(found)
+    and (found.x - spacing - 0.1).hypot(found.y - 0.2) < 1e-12
+}

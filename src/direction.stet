@@ -4,7 +4,7 @@
 import ./ellipse { Ellipse }
 import ./streaks { Streak, could_be_measured }
 
-part direction_lemmas
+part correction_laws, direction_lemmas
 
 // Says which axes can be trusted.
 pub data Selection {
@@ -260,6 +260,12 @@ spec fn has_pair_apart(axes: [Axis], min_angle: F64) -> Bool {
   }
 }
 
+spec fn has_sound_angles(axis: Axis) -> Bool {
+  axis.given_angle.abs() <= 90.0
+    and axis.turn.abs() <= 5.0
+    and axis.angle == axis.given_angle + axis.turn
+}
+
 spec fn is_usable_pair(a: Axis, b: Axis, min_angle: F64) -> Bool {
   stay_apart(a.given_angle - b.given_angle, a.turn - b.turn, min_angle)
 }
@@ -436,11 +442,15 @@ fn Correction.apply(self, axis: Axis) -> Axis {
 
 // Averages the crossing points of all the pairs that aren't nearly parallel.
 fn intersect(axes: [Axis], min_angle: F64) -> Finding {
+  proved require min_angle >= 0.001, every axis in axes { has_sound_angles(axis) }
   claim (result is :direction(_)) == has_pair_apart(axes, min_angle)
   claim is_finding_of(result, axes, min_angle)
 
   // A nearly parallel pair isn't averaged in, even if other pairs give a direction.
   claim before crossing(a, b) { is_usable_pair(a, b, min_angle) }
+
+  // So the very lines that are crossed are apart, to within rounding, however they were turned.
+  claim before crossing(a, b) { are_apart(a.angle - b.angle, min_angle - 1e-12) }
 
   if axes.size < 2 { return :too_few_streaks }
 

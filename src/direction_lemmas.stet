@@ -68,3 +68,62 @@ pub proof fn only_whole_streaks_count(
     axes_by_telescope(b, selection, corrections),
   )
 }
+
+proof fn closing_gaps_gives_the_given_axes(all: [Axis?], streaks: [Streak?], selection: Selection) {
+  require all.size == streaks.size
+  require every at in 0..all.size { identical(all[at], weighted_axis(streaks[at], selection)) }
+  claim identical(
+    all.filter_map(axis => axis),
+    streaks.filter_map(seen => weighted_axis(seen, selection)),
+  )
+
+  if all.size > 0 {
+    closing_gaps_gives_the_given_axes(all[..all.size - 1], streaks[..all.size - 1], selection)
+  }
+}
+
+proof fn same_gaps_leave_as_many_axes(a: [Axis?], b: [Axis?]) {
+  require a.size == b.size, every at in 0..a.size { (a[at] is none) == (b[at] is none) }
+  claim a.filter_map(axis => axis).size == b.filter_map(axis => axis).size
+
+  if a.size > 0 {
+    same_gaps_leave_as_many_axes(a[..a.size - 1], b[..a.size - 1])
+  }
+}
+
+proof fn equal_turns_cancel(a: F64, b: F64) {
+  require -5.0 <= a <= 5.0, a == b
+  claim a - b == 0.0
+}
+
+proof fn same_turns_keep_the_pairs(
+  streaks: [Streak?],
+  selection: Selection,
+  corrections: [Correction],
+) {
+  spec had_pair = has_usable_pair(streaks, selection, [])
+  spec has_pair = has_usable_pair(streaks, selection, corrections)
+  spec turn_alike = are_acceptable(corrections, streaks.size)
+    and every correction in corrections { correction.turn == corrections[0].turn }
+
+  claim if has_pair { had_pair }
+  claim if turn_alike and had_pair { has_pair }
+
+  prove every i in 0..streaks.size {
+    every j in 0..i { identical(turn_between([], i, j), 0.0) }
+  }
+
+  prove every i in 0..streaks.size {
+    every j in 0..i {
+      before = can_intersect(streaks[i], streaks[j], selection, turn_between([], i, j))
+      after = can_intersect(streaks[i], streaks[j], selection, turn_between(corrections, i, j))
+      before == after or (before and not turn_alike)
+    }
+  } by {
+    if turn_alike {
+      equal_turns_cancel(correction_of(corrections, i).turn, correction_of(corrections, j).turn)
+    }
+
+    turns_never_add_a_pair(streaks[i], streaks[j], selection, turn_between(corrections, i, j))
+  }
+}
