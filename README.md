@@ -24,9 +24,10 @@ std::vector<showers::StreakOrNone> process(const showers::Camera &camera, std::s
   return camera.measure(charges, {.main_island_only = true});  // One for each image.
 }
 
-// `streaks` has one event's streak from each telescope.
-bool locate(std::span<const showers::StreakOrNone> streaks, double &x, double &y) {
-  auto finding = showers::find_direction(streaks);
+// `streaks` has one event's streak from each telescope. Each Correction is {x, y, turn}.
+bool locate(std::span<const showers::StreakOrNone> streaks,
+            std::span<const showers::Correction> corrections, double &x, double &y) {
+  auto finding = showers::find_direction(streaks, showers_default_selection, corrections);
   if (finding.kind != showers_Finding_direction) return false;
   x = finding.direction.x;
   y = finding.direction.y;
@@ -40,6 +41,7 @@ bool locate(std::span<const showers::StreakOrNone> streaks, double &x, double &y
 - **`main_island_only`** leaves stars and afterpulses out. Lit pixels that touch, or are joined by broken ones, make an island, and the streak is the island with the most pixels. That's a guess: **a star with more pixels than the shower is taken for it.** A streak's `stray_islands`, `stray_charge` and `rival_pixels` give the other islands' number, their total charge and the most pixels in any one. Without the option, all of an image's light makes its streak, and those three are 0.
 - **A streak is cut off** if it has a pixel on the edge. That's any pixel with fewer than six neighbors, any broken pixel beside one of those, and any pixel beside a broken pixel that's itself on the edge. A main island is also cut off by what may be its tail: another island that has a pixel on the edge, and shares a neighbor with it.
 - **A direction** is the weighted mean of the points where pairs of axes cross. By default a streak needs 3 pixels, a width under 0.9 of its length and a rival of at most 0.5 of its pixels, and axes under 10 degrees apart are nearly parallel. To change those, pass an edited copy of `showers_default_selection`. A `Selection` that leaves `max_rival` out has 0 there, and trusts no streak that has a stray island.
+- **Corrections** undo each telescope's bending. Leave them out, or give one for each telescope in the streaks' order, including those that saw nothing. Each turns its streak about (0, 0), from +x toward +y, by -5 to 5 degrees, and then moves it by an x and y from -1 to 1. The same streaks and pairs are used as without them, except that **a pair is left out if its corrections make it nearly parallel.** An event that has no other pair then has no direction.
 - **Bad input** throws `showers::Refused`, with a message that says what's wrong. Several threads may use one camera at once.
 
 On one core, an event of four 1,027-pixel images takes about 15 microseconds, or 24 with `main_island_only`. With that option, an image that's full of light takes 30 to 50 ns for each pixel. Building a camera compares every pair of pixels, which takes 4 ms for 2,000 of them and 10 s for 100,000.
@@ -67,14 +69,19 @@ On one core, an event of four 1,027-pixel images takes about 15 microseconds, or
 - Its three numbers about stray light are those of exactly the other islands.
 
 **Directions**
-- An event is accepted exactly if its selection and all its streaks' numbers are within the limits that NOTES.md gives. A streak that a refusal names is outside them.
-- It then has a direction exactly if two of its streaks are whole, pass the selection and aren't nearly parallel. The direction is the mean of just those pairs' crossings, with the weights that NOTES.md gives. The crossing of a nearly parallel pair is never worked out.
+- An event is accepted exactly if its selection, all its streaks' numbers and its corrections are within the limits that NOTES.md gives. A streak that a refusal names is outside them, and a correction that it names is the first that is. Corrections are only blamed if the selection and the streaks are good.
+- It then has a direction exactly if two of its streaks are whole, pass the selection and aren't nearly parallel, either as given or as corrected. The direction is the mean of just those pairs' corrected crossings, with the weights that NOTES.md gives. The crossing of a nearly parallel pair is never worked out: the corrected angles of two lines that are crossed are min_angle apart, to within 1e-12 degrees.
 - No selection trusts a streak whose width is 0.999 of its length or more.
 - An event has the very same finding as if its cut-off streaks had never been seen, provided that their numbers are in range. One that isn't refuses its event.
 - An event that's accepted has the very same finding as if its streaks with too large a rival had never been seen.
 
+**Corrections**
+- An empty list leaves each axis and pair as it was given. Corrections that are all zero give the very same finding as an empty list.
+- A correction changes no other telescope's axis. If its own telescope has no trusted streak, and it's in range, it doesn't change the finding.
+- They never change which streaks are trusted, add a pair, or give a direction to an event that had none. They only take a pair away if its two turns differ.
+
 **From raw charges to the finding** (proved.stet, which calls `clean`, `measure` and `find_direction` as a pipeline does)
-- An event that's accepted has a direction exactly if two of its images are whole, and their streaks pass the selection and aren't nearly parallel. Without `main_island_only`, a whole image has survivors and none on the edge. With it, the survivors' main island has no pixel and no tail there.
+- An event that's accepted has a direction exactly if two of its images are whole, and their streaks pass the selection and aren't nearly parallel, as given or as corrected. Without `main_island_only`, a whole image has survivors and none on the edge. With it, the survivors' main island has no pixel and no tail there.
 - Swapping an image that isn't whole for a dark one doesn't change the finding, if the event is accepted both ways.
 
 **Throughout**
@@ -84,10 +91,11 @@ On one core, an event of four 1,027-pixel images takes about 15 microseconds, or
 The claims about an ellipse and a direction say that the code gives the same bits as the formulas that are written out beside it, for any brightness. They don't show that those formulas are right, or how much rounding loses.
 
 ## What's only tested
-- That the formulas give the true center, spread, axis and crossing, including the angles that decide what's parallel. They're compared with cases worked by hand, with other formulas on charges of up to 100,000 photoelectrons in a pixel, and with a simulated source, but not with real telescope data.
+- That the formulas give the true center, spread, axis, correction and crossing, including the angles that decide what's parallel. They're compared with cases worked by hand, with other formulas on charges of up to 100,000 photoelectrons in a pixel, and with a simulated source, but not with real telescope data.
 - That `measure` never returns a streak whose numbers are out of range, so that a cut-off streak of its own never refuses an event, and that a direction is finite. The prover can't follow `hypot`, `atan2` or `sin`. The tests try the largest and smallest charges, on the widest camera and on tiny ones. `find_direction` checks each streak's ranges on every call.
 - That broken pixels can't make a flash that reaches the rim look whole, provided that its bright pixels are in one piece. The proofs only speak of the pixels that survive, and light on the rim that's too faint or too late to survive cuts nothing off.
 - That the main island is the shower. With a two-pixel star and an afterpulse in each simulated image, the error that 68% of directions stay within is less than 5% above a dark sky's. Moonlight isn't simulated.
+- That corrections restore the accuracy. With simulated shifts of about 0.05 degrees and turns of up to 1, the 68% error is less than 10% above that of rigid telescopes, and over 40% above it without them.
 - That an image's time grows in proportion to the camera's pixels. It's timed on 331 and 10,981 pixels: all lit, a third lit and apart, and a third lit with the rest broken.
-- Which reason a refusal gives, and which pixel it names in a bad geometry.
+- Which reason a refusal gives, beyond what's said above, and which pixel it names in a bad geometry.
 - The C++ wrapper, its defaults, its refusal of charges that overlap their times, and use from several threads. test/hosts.sh builds and runs hosts/cpp/tests.cpp and the pipeline.
