@@ -47,14 +47,18 @@ bool locate(std::span<const showers::StreakOrNone> streaks,
 On one core, an event of four 1,027-pixel images takes about 15 microseconds, or 24 with `main_island_only`. With that option, an image that's full of light takes 30 to 50 ns for each pixel. Building a camera compares every pair of pixels, which takes 4 ms for 2,000 of them and 10 s for 100,000.
 
 ## What's proved
+Ellipses, corrections and crossings are proved to follow the formulas that are written out beside the code, bit for bit. That those formulas are right, and lose little to rounding, is only tested. Rounding can put two axes that are exactly `min_angle` apart on either side of that limit.
+
 **The camera**
-- A geometry is accepted exactly if it's within the limits that NOTES.md gives. They're on distances and numbers of neighbors, and don't check that a pixel's six neighbors surround it.
+- A geometry is accepted exactly if it's within the limits that NOTES.md gives. Those limits don't make a pixel's six neighbors surround it.
 - The edge has exactly the pixels that are described above, by the positions that you gave.
 
 **Cleaning**
 - A pixel survives exactly if it works and is either bright, or dim and beside a working bright pixel that's close in time. So a broken pixel never supports a neighbor. "Beside" means within 1.2 spacings.
 - A survivor keeps its charge bit for bit, and every other pixel becomes zero.
-- A batch is accepted exactly if it has whole images, a time for each charge, finite charges in its working pixels, and sensible thresholds. A batch that's refused isn't changed, and one that's been cleaned can always be measured. The check of a batch's charges only blames a working pixel whose charge isn't finite.
+- A batch is accepted exactly if it has whole images, a time for each charge, finite charges in its working pixels, and sensible thresholds.
+- A batch that's refused isn't changed, and one that's been cleaned can always be measured.
+- A refusal for a bad charge names a working pixel whose charge isn't finite. Finding that pixel is proved. That `clean` and `measure` report the one that was found is only tested.
 
 **Streaks**
 - A pixel is lit if it works and its charge is above zero. An image has a streak exactly if it has a lit pixel, and measuring accepts the same batches with `main_island_only` as without it.
@@ -69,26 +73,30 @@ On one core, an event of four 1,027-pixel images takes about 15 microseconds, or
 - Its three numbers about stray light are those of exactly the other islands.
 
 **Directions**
-- An event is accepted exactly if its selection, all its streaks' numbers and its corrections are within the limits that NOTES.md gives. A streak that a refusal names is outside them, and a correction that it names is the first that is. Corrections are only blamed if the selection and the streaks are good.
-- It then has a direction exactly if two of its streaks are whole, pass the selection and aren't nearly parallel, either as given or as corrected. The direction is the mean of just those pairs' corrected crossings, with the weights that NOTES.md gives. The crossing of a nearly parallel pair is never worked out: the corrected angles of two lines that are crossed are min_angle apart, to within 1e-12 degrees.
+
+A streak is *trusted* if it isn't cut off and passes the selection. Two trusted streaks are a *usable pair* if their axes are at least `min_angle` apart, both as given and as corrected.
+- An event is accepted exactly if its selection, its corrections and all its streaks are within the limits that NOTES.md gives. So even a cut-off streak refuses its event if it has a number out of range.
+- A streak that a refusal names is out of range. A correction that it names is the first that's out of range, and corrections are only blamed if the selection and the streaks are good.
+- An accepted event has a direction exactly if it has a usable pair.
+- The direction is the mean of the points where the usable pairs' corrected axes cross, with the weights that NOTES.md gives. Nearly parallel axes are never crossed: rounding takes at most 1e-12 degrees off `min_angle` as the axes are turned.
+- An accepted event has the very same finding as if its cut-off streaks, and those with too large a rival, had never been seen.
 - No selection trusts a streak whose width is 0.999 of its length or more.
-- An event has the very same finding as if its cut-off streaks had never been seen, provided that their numbers are in range. One that isn't refuses its event.
-- An event that's accepted has the very same finding as if its streaks with too large a rival had never been seen.
 
 **Corrections**
-- An empty list leaves each axis and pair as it was given. Corrections that are all zero give the very same finding as an empty list.
+- An empty list corrects nothing, and corrections that are all zero give the very same finding as an empty list.
 - A correction changes no other telescope's axis. If its own telescope has no trusted streak, and it's in range, it doesn't change the finding.
-- They never change which streaks are trusted, add a pair, or give a direction to an event that had none. They only take a pair away if its two turns differ.
+- Corrections never change which streaks are trusted, add a usable pair, or give a direction to an event that had none.
+- A pair whose two turns are equal stays usable. Other pairs can be lost, and an event's direction with them.
 
 **From raw charges to the finding** (proved.stet, which calls `clean`, `measure` and `find_direction` as a pipeline does)
-- An event that's accepted has a direction exactly if two of its images are whole, and their streaks pass the selection and aren't nearly parallel, as given or as corrected. Without `main_island_only`, a whole image has survivors and none on the edge. With it, the survivors' main island has no pixel and no tail there.
+
+An image is *whole* if some pixels survive cleaning, and none of them is on the edge. With `main_island_only`, it's whole if the survivors' main island has no pixel and no tail there.
+- An accepted event has a direction exactly if two of its images are whole, and their streaks pass the selection and are `min_angle` apart, both as given and as corrected.
 - Swapping an image that isn't whole for a dark one doesn't change the finding, if the event is accepted both ways.
 
 **Throughout**
 - The default thresholds and selection are those given above.
-- No index or overflow can stop a call. The process still ends if memory runs out, or if you call showers.h directly with charges that overlap another argument.
-
-The claims about an ellipse and a direction say that the code gives the same bits as the formulas that are written out beside it, for any brightness. They don't show that those formulas are right, or how much rounding loses.
+- No index or overflow in the library can stop a call. The process can still end if memory runs out, or if the caller breaks a header's rules, such as by using a `Camera` that's been moved from, or calling showers.h directly with charges that overlap another argument.
 
 ## What's only tested
 - That the formulas give the true center, spread, axis, correction and crossing, including the angles that decide what's parallel. They're compared with cases worked by hand, with other formulas on charges of up to 100,000 photoelectrons in a pixel, and with a simulated source, but not with real telescope data.
