@@ -50,6 +50,20 @@ test "nor does it if the pixel just inside the edge is broken" {
   expect find_direction(measure(camera, charges), default_selection) == :too_few_streaks
 }
 
+test "thresholds with no max_delay are refused, so they can't make a cut-off streak look whole" {
+  image = paint(6, [(cell(3, 0), 50.0), (cell(4, 0), 50.0), (cell(5, 0), 50.0), (cell(6, 0), 9.0)])
+  times = paint(6, [(cell(6, 0), 0.5)])
+  var charges = copy image
+  forgetful = Thresholds { ..default_thresholds, max_delay: each(F32(0), -F32(0)) }
+  expect clean(hexagon(6), forgetful, edit charges, times) fails :bad_thresholds
+  expect charges == image
+
+  clean(hexagon(6), default_thresholds, edit charges, times)
+  expect measure(hexagon(6), charges, MeasureOptions { main_island_only: true })[0] is some(streak)
+    and streak.pixel_count == 4
+    and streak.is_cut_off
+}
+
 fn looks_whole(camera: Camera, image: [F32], options: MeasureOptions) -> Bool {
   var charges = copy image
   clean(camera, default_thresholds, edit charges, List.filled(charges.size, F32(0)))

@@ -365,6 +365,15 @@ fn rounds_to(finding: Finding, x: F64, y: F64, streak_count: Int) -> Bool {
     and found.streak_count == streak_count
 }
 
+test "a selection with no max_rival is refused, and a tiny one allows no rival" {
+  with_afterpulse = Streak { ..streak_b, stray_islands: 1, stray_charge: 12.0, rival_pixels: 1 }
+  seen: List<Streak?> = [streak_a, with_afterpulse]
+  expect is_at(find(seen), 0.0, 0.0, 2)
+  expect find_direction(seen, allowing(each(0.0, -0.0))) fails :bad_selection
+  expect find_direction(seen, allowing(1e-9)) == :too_few_streaks
+  expect is_at(find_direction([streak_a, streak_b], allowing(1e-9)), 0.0, 0.0, 2)
+}
+
 test "an empty list corrects nothing, and nor do zeros" {
   corrections: List<Correction> = each([], [no_correction, no_correction])
   expect is_at(find_corrected([streak_a, streak_b], corrections), 0.0, 0.0, 2)
