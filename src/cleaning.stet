@@ -29,6 +29,7 @@ export fn clean(camera: Camera, thresholds: Thresholds, edit charges: [F32], tim
     fails BadBatch {
   claim succeeds
     == (make_sense(thresholds) and times.size == charges.size and is_readable(old charges, camera))
+  claim if lacks_a_setting(thresholds) { fails :bad_thresholds }
   claim if fails { identical(charges, old charges) }
   claim if succeeds {
     every image in 0..charges.size / camera.pixels.size {
@@ -55,6 +56,13 @@ export fn clean(camera: Camera, thresholds: Thresholds, edit charges: [F32], tim
 pub spec fn make_sense(thresholds: Thresholds) -> Bool {
   Thresholds { bright, dim, max_delay } = thresholds
   0.0 < dim <= bright < F32.infinity() and 0.0 <= max_delay < F32.infinity()
+}
+
+// C and C++ fill a field that's left out with 0.
+spec fn lacks_a_setting(thresholds: Thresholds) -> Bool {
+  // This pattern names every field, so that a new one can't be overlooked.
+  Thresholds { bright, dim, max_delay } = thresholds
+  bright == 0.0 or dim == 0.0 or max_delay == 0.0
 }
 
 // Each survivor has the very bits that it had before, and every other pixel is zero.

@@ -85,6 +85,7 @@ export fn find_direction(
   spec is_good_event = is_sensible(selection) and every seen in streaks { could_be_measured(seen) }
 
   claim succeeds == (is_good_event and are_acceptable(corrections, streaks.size))
+  claim if lacks_a_setting(selection) { fails :bad_selection }
   claim if fails :bad_streak(at) { not could_be_measured(streaks[at]) }
 
   // The corrections are only blamed if the selection and the streaks are good.
@@ -192,6 +193,13 @@ pub spec fn is_sensible(selection: Selection) -> Bool {
     and 0.0 < max_roundness <= 1.0
     and 0.001 <= min_angle <= 90.0
     and 0.0 <= max_rival <= 1.0
+}
+
+// C and C++ fill a field that's left out with 0.
+spec fn lacks_a_setting(selection: Selection) -> Bool {
+  // This pattern names every field, so that a new one can't be overlooked.
+  Selection { min_pixels, max_roundness, min_angle, max_rival } = selection
+  min_pixels == 0 or max_roundness == 0.0 or min_angle == 0.0 or max_rival == 0.0
 }
 
 pub spec fn are_acceptable(corrections: [Correction], telescope_count: Int) -> Bool {
