@@ -14,6 +14,7 @@
 8. Every lit pixel is in exactly one island, and no island has more pixels than the streak.
 9. Corrections that are all zero give the very same finding as an empty list, which corrects nothing.
 10. A correction moves only its own telescope's streak.
+11. Thresholds or a selection with any setting left out are refused. That can't be told from 0, so no setting may be 0.
 
 ## Other rules
 - A camera is refused unless it's a honeycomb: each pixel has one to six neighbors that are more than 0.8 and at most 1.2 spacings away, and no other pixel nearer than 1.5. At least one pixel has all six. Its x and y have to be within 90 degrees of the pointing, and its spacing above 0 and at most 90.
@@ -22,7 +23,7 @@
 - Cleaning keeps a lone bright pixel, and zeroes a broken one.
 - One charge that isn't finite refuses its whole batch, unless that pixel is broken.
 - A time that isn't finite is accepted, and is close to no other. Times are subtracted as floats, so they should count from the event's trigger.
-- Thresholds have to be finite, with 0 < dim <= bright and 0 <= max_delay.
+- Thresholds have to be finite, with 0 < dim <= bright and 0 < max_delay.
 - Measuring doesn't check that a batch was cleaned. A pixel is lit if it works and its charge is above zero, and by default all of an image's lit pixels make one streak. With `main_island_only`, just its main island does.
 - Two lit pixels are in one island exactly if a path of neighbors joins them, over pixels that are lit or broken. The broken ones aren't among the island's pixels.
 - The main island has the most pixels. A tie goes to the greater charge, and then to the island with the lit pixel that's listed first. Charges are added up as doubles, in the order that their pixels are listed.
@@ -33,7 +34,7 @@
 - A streak is trusted only if its rival_pixels is at most max_rival times its pixel count. That's worked out as rival_pixels / pixel_count <= max_rival, so that 63 of 90 passes 0.7, though 0.7 * 90 rounds to just under 63.
 - A streak that's cut off or isn't trusted is only left out, and the other telescopes can still give a direction.
 - A direction is an offset in the telescopes' common field of view, and is reported however far off it is. Its streak_count includes all that were trusted, even one that's nearly parallel to all the others.
-- A selection needs 2 <= min_pixels, 0 < max_roundness <= 1, 0.001 <= min_angle <= 90 and 0 <= max_rival <= 1. A max_roundness above 0.999 counts as 0.999, since a rounder streak may owe its axis only to rounding.
+- A selection needs 2 <= min_pixels, 0 < max_roundness <= 1, 0.001 <= min_angle <= 90 and 0 < max_rival <= 1. A max_roundness above 0.999 counts as 0.999, since a rounder streak may owe its axis only to rounding.
 - An event is refused if a streak has a number that no camera could have measured, even if that streak is cut off. A streak needs at least one pixel, an x and y within 180 degrees, 0 <= width <= length <= 180, an angle from -90 to 90, a charge from 1e-50 to 1e60, 0 or more stray islands, a stray charge from 0 to 1e60, and a rival from 0 to its pixel count.
 - An event's corrections are an empty list, or one for each telescope in the streaks' order, including those that saw nothing. Each turns its streak's center and axis about (0, 0), from +x toward +y, and then moves the center by its x and y. The axis may pass 90 or -90.
 - Streaks are checked and selected as they were given. A pair is used if its axes are min_angle apart both as given and as corrected, and its crossing and weight come from the corrected axes. The corrected angle between two axes is the given one plus the difference of their turns, so equal turns never lose a pair to rounding.

@@ -40,7 +40,8 @@ bool locate(std::span<const showers::StreakOrNone> streaks,
 - **The thresholds** above are the defaults, in photoelectrons and nanoseconds. Each includes its own value.
 - **`main_island_only`** leaves stars and afterpulses out. Lit pixels that touch, or are joined by broken ones, make an island, and the streak is the island with the most pixels. That's a guess: **a star with more pixels than the shower is taken for it.** A streak's `stray_islands`, `stray_charge` and `rival_pixels` give the other islands' number, their total charge and the most pixels in any one. Without the option, all of an image's light makes its streak, and those three are 0.
 - **A streak is cut off** if it has a pixel on the edge. That's any pixel with fewer than six neighbors, any broken pixel beside one of those, and any pixel beside a broken pixel that's itself on the edge. A main island is also cut off by what may be its tail: another island that has a pixel on the edge, and shares a neighbor with it.
-- **A direction** is the weighted mean of the points where pairs of axes cross. By default a streak needs 3 pixels, a width under 0.9 of its length and a rival of at most 0.5 of its pixels, and axes under 10 degrees apart are nearly parallel. To change those, pass an edited copy of `showers_default_selection`. A `Selection` that leaves `max_rival` out has 0 there, and trusts no streak that has a stray island.
+- **A direction** is the weighted mean of the points where pairs of axes cross. By default a streak needs 3 pixels, a width under 0.9 of its length and a rival of at most 0.5 of its pixels, and axes under 10 degrees apart are nearly parallel. To change those, pass an edited copy of `showers_default_selection`.
+- **Thresholds or a selection with a setting left out are refused.** C++ fills that setting with 0, so each has to be above 0. For the strictest `max_delay` or `max_rival`, give a tiny value, such as 1e-9.
 - **Corrections** undo each telescope's bending. Leave them out, or give one for each telescope in the streaks' order, including those that saw nothing. Each turns its streak about (0, 0), from +x toward +y, by -5 to 5 degrees, and then moves it by an x and y from -1 to 1. The same streaks and pairs are used as without them, except that **a pair is left out if its corrections make it nearly parallel.** An event that has no other pair then has no direction.
 - **Bad input** throws `showers::Refused`, with a message that says what's wrong. Several threads may use one camera at once.
 
@@ -96,6 +97,7 @@ An image is *whole* if some pixels survive cleaning, and none of them is on the 
 
 **Throughout**
 - The default thresholds and selection are those given above.
+- Thresholds or a selection with any setting left out, or 0, are refused.
 - No index or overflow in the library can stop a call. The process can still end if memory runs out, or if the caller breaks a header's rules, such as by using a `Camera` that's been moved from, or calling showers.h directly with charges that overlap another argument.
 
 ## What's only tested

@@ -134,7 +134,8 @@ test "no round flash has an axis, wherever it is and however the camera is turne
 fn expect_sound_finding(camera: Camera, images: [[F32; 7]]) {
   var charges =
     images.flat_map(image => paint(2, List.filled_by(7, at => (cells(1)[at], image[at]))))
-  thresholds = Thresholds { bright: F32.from_bits(1), dim: F32.from_bits(1), max_delay: 0.0 }
+  least = F32.from_bits(1)
+  thresholds = Thresholds { bright: least, dim: least, max_delay: least }
   clean(camera, thresholds, edit charges, List.filled(charges.size, F32(0)))
 
   selection = Selection { min_pixels: 2, max_roundness: 1.0, min_angle: 0.001, max_rival: 1.0 }

@@ -14,7 +14,7 @@ BadBatch is Shown {
       :partial_image => "the batch isn't a whole number of this camera's images"
       :sizes_differ => "the batch needs one time for each charge"
       :bad_thresholds =>
-        "the thresholds have to be finite, with 0 < dim <= bright and 0 <= max_delay"
+        "the thresholds have to be finite, with 0 < dim <= bright and 0 < max_delay"
       :bad_charge(at) => "the charge of pixel {at.pixel} in image {at.image} isn't finite"
     }
   }

@@ -3,7 +3,7 @@
 import ./batch { BadBatch, count_images, image_of, is_readable }
 import ./camera { Camera, are_beside }
 
-// Each limit includes its own value.
+// Each limit includes its own value, and has to be above 0.
 pub data Thresholds {
   // A pixel with this charge or more is bright.
   bright: F32,
@@ -55,7 +55,7 @@ export fn clean(camera: Camera, thresholds: Thresholds, edit charges: [F32], tim
 
 pub spec fn make_sense(thresholds: Thresholds) -> Bool {
   Thresholds { bright, dim, max_delay } = thresholds
-  0.0 < dim <= bright < F32.infinity() and 0.0 <= max_delay < F32.infinity()
+  0.0 < dim <= bright < F32.infinity() and 0.0 < max_delay < F32.infinity()
 }
 
 // C and C++ fill a field that's left out with 0.
@@ -103,7 +103,7 @@ pub spec fn should_survive(
 }
 
 fn Thresholds.are_valid(self) -> Bool {
-  0.0 < @dim <= @bright and @bright.is_finite() and @max_delay >= 0.0 and @max_delay.is_finite()
+  0.0 < @dim <= @bright and @bright.is_finite() and @max_delay > 0.0 and @max_delay.is_finite()
 }
 
 // This needs no copy of the image. Only working bright pixels give support, and those never change.

@@ -32,6 +32,13 @@ test "each limit includes its own value" {
   expect clean_row([5.0, 9.999, 5.0], []) == [0.0, 0.0, 0.0]
 }
 
+test "a tiny max_delay keeps just the dim pixels that arrive with a bright neighbor" {
+  var charges = paint(6, [(cell(0, 0), 20.0), (cell(-1, 0), 6.0), (cell(1, 0), 6.0)])
+  strictest = Thresholds { ..default_thresholds, max_delay: 1e-9 }
+  clean(hexagon(6), strictest, edit charges, paint(6, [(cell(1, 0), 0.5)]))
+  expect charges == paint(6, [(cell(0, 0), 20.0), (cell(-1, 0), 6.0)])
+}
+
 test "one neighbor has to be both bright and close in time" {
   expect clean_row([20.0, 6.0, 6.0], [9.0, 0.0, 0.0]) == [20.0, 0.0, 0.0]
   expect clean_row([20.0, 6.0, 20.0], [9.0, 0.0, 0.0]) == [20.0, 6.0, 20.0]

@@ -6,7 +6,7 @@ import ./streaks { Streak, could_be_measured }
 
 part correction_laws, direction_lemmas
 
-// Says which axes can be trusted.
+// Says which axes can be trusted. Each setting has to be above 0.
 pub data Selection {
   // The fewest pixels that a streak may have.
   min_pixels: Int,
@@ -58,7 +58,7 @@ pub type BadEvent = bad_selection | bad_streak(Size) | wrong_correction_count | 
 BadEvent is Shown {
   fn text(self) -> Text {
     match self {
-      :bad_selection => "the selection needs 2 <= min_pixels, 0 < max_roundness <= 1, {least_angle} <= min_angle <= 90 and 0 <= max_rival <= 1"
+      :bad_selection => "the selection needs 2 <= min_pixels, 0 < max_roundness <= 1, {least_angle} <= min_angle <= 90 and 0 < max_rival <= 1"
       :bad_streak(at) => "streak {at} has a number that's out of range"
       :wrong_correction_count => "the event needs one correction for each telescope, or none at all"
       :bad_correction(at) =>
@@ -192,7 +192,7 @@ pub spec fn is_sensible(selection: Selection) -> Bool {
   2 <= min_pixels
     and 0.0 < max_roundness <= 1.0
     and 0.001 <= min_angle <= 90.0
-    and 0.0 <= max_rival <= 1.0
+    and 0.0 < max_rival <= 1.0
 }
 
 // C and C++ fill a field that's left out with 0.
@@ -376,7 +376,7 @@ fn Selection.is_valid(self) -> Bool {
   @min_pixels >= 2
     and 0.0 < @max_roundness <= 1.0
     and least_angle <= @min_angle <= 90.0
-    and 0.0 <= @max_rival <= 1.0
+    and 0.0 < @max_rival <= 1.0
 }
 
 fn Correction.is_valid(self) -> Bool { @x.abs() <= 1.0 and @y.abs() <= 1.0 and @turn.abs() <= 5.0 }

@@ -299,9 +299,9 @@ test "a rival that's right at the limit is trusted, and one more pixel isn't" {
   expect find_direction(with_rival(63, 90), allowing(0.7)) is :direction(_)
 }
 
-test "a max_rival of 0 trusts just the streaks that have no rival" {
+test "a tiny max_rival trusts just the streaks that have no rival" {
   seen = with_rival(0) + [through(0.0, 0.0, 20.0)]
-  expect is_at(find_direction(seen, allowing(0.0)), 0.0, 0.0, 2)
+  expect is_at(find_direction(seen, allowing(each(1e-9, 0.0.nextafter(1.0)))), 0.0, 0.0, 2)
 }
 
 test "a rival is judged at the largest pixel count too" {
@@ -310,8 +310,8 @@ test "a rival is judged at the largest pixel count too" {
   expect find(with_rival(most, most)) == :too_few_streaks
 }
 
-test "max_rival has to be from 0 to 1" {
-  max_rival = each(-0.1, 1.1, F64.nan(), 0.0.nextafter(-1.0), 1.0.nextafter(2.0))
+test "max_rival has to be above 0 and at most 1" {
+  max_rival = each(0.0, -0.1, 1.1, F64.nan(), 0.0.nextafter(-1.0), 1.0.nextafter(2.0))
   expect find_direction(with_rival(3), allowing(max_rival)) fails :bad_selection
 }
 

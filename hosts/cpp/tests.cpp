@@ -83,7 +83,7 @@ static void leaves_a_refused_batch_alone() {
   EXPECT(refusal([&] { camera.clean({charges.data(), 8}, {times.data(), 8}); }) ==
          "the batch isn't a whole number of this camera's images");
   EXPECT(refusal([&] { camera.clean(charges, times, {}); }) ==
-         "the thresholds have to be finite, with 0 < dim <= bright and 0 <= max_delay");
+         "the thresholds have to be finite, with 0 < dim <= bright and 0 < max_delay");
   EXPECT(refusal([&] { camera.clean(charges, charges); }) == "the batch's charges overlap its times");
   charges[13] = INFINITY;
   auto before = charges;
@@ -162,7 +162,7 @@ static void intersects_axes() {
 
   EXPECT(refusal([&] { showers::find_direction(event, {}); }) ==
          "the selection needs 2 <= min_pixels, 0 < max_roundness <= 1, 0.001 <= min_angle <= 90 "
-         "and 0 <= max_rival <= 1");
+         "and 0 < max_rival <= 1");
   event[0].value.ellipse.x = NAN;
   EXPECT(refusal([&] { showers::find_direction(event); }) ==
          "streak 0 has a number that's out of range");
@@ -220,6 +220,26 @@ static void uses_the_documented_defaults() {
   EXPECT(kind_with(3, 0.9, 10) == showers_Finding_too_few_streaks);
   EXPECT(kind_with(3, 0.8999, 9.999) == showers_Finding_nearly_parallel);
 }
+
+// GCC only warns of a field that's left out if it's given -Wextra.
+#pragma GCC diagnostic push
+#pragma GCC diagnostic ignored "-Wmissing-field-initializers"
+static void refuses_any_setting_that_is_left_out() {
+  showers::Camera camera(hexagon(1), spacing);
+  for (auto thresholds : {showers::Thresholds{.dim = 5, .max_delay = 2},
+                          {.bright = 10, .max_delay = 2},
+                          {.bright = 10, .dim = 5}}) {
+    EXPECT(refusal([&] { camera.clean({}, {}, thresholds); }).starts_with("the thresholds"));
+  }
+
+  for (auto selection : {showers::Selection{.max_roundness = 0.9, .min_angle = 10, .max_rival = 0.5},
+                         {.min_pixels = 3, .min_angle = 10, .max_rival = 0.5},
+                         {.min_pixels = 3, .max_roundness = 0.9, .max_rival = 0.5},
+                         {.min_pixels = 3, .max_roundness = 0.9, .min_angle = 10}}) {
+    EXPECT(refusal([&] { showers::find_direction({}, selection); }).starts_with("the selection"));
+  }
+}
+#pragma GCC diagnostic pop
 
 // In a hexagon of three rings, rows start at pixels 9, 15 and 22, and pixel 18 is in the middle.
 static void weighs_a_bright_shower_in_full() {
@@ -442,6 +462,7 @@ int main() {
   leaves_out_a_streak_with_a_large_rival();
   corrects_each_telescope();
   uses_the_documented_defaults();
+  refuses_any_setting_that_is_left_out();
   weighs_a_bright_shower_in_full();
   finds_a_simulated_source_on_four_threads({.main_island_only = false});
   finds_a_simulated_source_on_four_threads({.main_island_only = true});
