@@ -55,6 +55,10 @@ test "a time that isn't finite is close to no other" {
   expect clean_row([6.0, 20.0, 6.0], [0.0, time, time]) == [0.0, 20.0, 0.0]
 }
 
+test "times that are too large to tell 30 ns apart are refused" {
+  expect clean_row([20.0, 6.0], [1e9, F32(1e9 + 30.0)]) fails _
+}
+
 test "an empty batch is accepted" {
   var charges = List<F32>()
   expect clean(hexagon(1), default_thresholds, edit charges, []) succeeds
