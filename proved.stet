@@ -4,7 +4,7 @@
 import ./showers
 import ./src/batch { image_of, is_readable }
 import ./src/camera { Camera, is_edge_pixel }
-import ./src/cleaning { Thresholds, clean, make_sense, should_survive }
+import ./src/cleaning { Thresholds, clean, has_good_times, make_sense, should_survive }
 import ./src/direction {
   Correction, Finding, Selection, are_acceptable, can_intersect, find_direction, is_sensible,
   only_whole_streaks_count, turn_between,
@@ -85,7 +85,8 @@ pub fn streak_of(exposure: Exposure, thresholds: Thresholds) -> Streak? {
   claim succeeds
     == (make_sense(thresholds)
       and exposure.times.size == exposure.charges.size
-      and is_readable(exposure.charges, exposure.camera))
+      and is_readable(exposure.charges, exposure.camera)
+      and has_good_times(exposure.camera, thresholds.dim, exposure.charges, exposure.times))
   claim if succeeds and not exposure.options.main_island_only {
     (result?.pixel_count else 0) == range_list(0, exposure.camera.pixels.size)
       .count(pixel => has_light(exposure, thresholds, pixel))
@@ -99,6 +100,20 @@ pub fn streak_of(exposure: Exposure, thresholds: Thresholds) -> Streak? {
   clean(exposure.camera, thresholds, edit charges, exposure.times)
   prove identical(image_of(charges, exposure.camera, exposure.image), cleaned(exposure, thresholds))
   measure(exposure.camera, charges, exposure.options)[exposure.image]
+}
+
+// A batch is never cleaned by a finite time that's beyond the limit. If it's accepted, the same
+// pixels survive as would with any other times in place of those.
+pub proof fn far_time_has_no_part(given: Exposure, other: Exposure, thresholds: Thresholds) {
+  require identical(other, Exposure { ..given, times: other.times })
+  require other.times.size == given.times.size
+  require every at, time in given.times {
+    identical(other.times[at], time) or 1e6 < time.abs() < F32.infinity()
+  }
+
+  claim if streak_of(given, thresholds) returns _ {
+    identical(cleaned(given, thresholds), cleaned(other, thresholds))
+  }
 }
 
 pub fn reconstruct(

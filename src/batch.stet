@@ -3,7 +3,12 @@
 
 import ./camera { Camera }
 
-pub type BadBatch = partial_image | sizes_differ | bad_thresholds | bad_charge(Place)
+pub type BadBatch =
+  | partial_image
+  | sizes_differ
+  | bad_thresholds
+  | bad_charge(Place)
+  | bad_time(Place)
 
 // A pixel in one of a batch's images. Both count from 0.
 pub data Place { image: Size, pixel: Size }
@@ -16,6 +21,7 @@ BadBatch is Shown {
       :bad_thresholds =>
         "the thresholds have to be finite, with 0 < dim <= bright and 0 < max_delay"
       :bad_charge(at) => "the charge of pixel {at.pixel} in image {at.image} isn't finite"
+      :bad_time(at) => "the time of pixel {at.pixel} in image {at.image} isn't from -1,000,000 to 1,000,000 ns: count times from the trigger"
     }
   }
 }

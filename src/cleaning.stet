@@ -1,6 +1,6 @@
 // Separates a flash from the noise of the night sky.
 
-import ./batch { BadBatch, count_images, image_of, is_readable }
+import ./batch { BadBatch, Place, count_images, image_of, is_readable }
 import ./camera { Camera, are_beside }
 
 // Each limit includes its own value, and has to be above 0.
@@ -27,9 +27,18 @@ pub proof fn default_thresholds_are_as_documented() {
 // C passes charges that overlap their times, the process ends.
 export fn clean(camera: Camera, thresholds: Thresholds, edit charges: [F32], times: [F32])
     fails BadBatch {
-  claim succeeds
-    == (make_sense(thresholds) and times.size == charges.size and is_readable(old charges, camera))
+  spec is_good_batch =
+    make_sense(thresholds) and times.size == charges.size and is_readable(old charges, camera)
+
+  claim succeeds == (is_good_batch and has_good_times(camera, thresholds.dim, old charges, times))
   claim if lacks_a_setting(thresholds) { fails :bad_thresholds }
+
+  // A time is only blamed if nothing else is wrong.
+  claim if is_good_batch { succeeds or fails :bad_time(_) }
+  claim if fails :bad_time(at) {
+    is_good_batch and is_first_bad_time(camera, thresholds.dim, old charges, times, at)
+  }
+
   claim if fails { identical(charges, old charges) }
   claim if succeeds {
     every image in 0..charges.size / camera.pixels.size {
@@ -63,6 +72,46 @@ spec fn lacks_a_setting(thresholds: Thresholds) -> Bool {
   // This pattern names every field, so that a new one can't be overlooked.
   Thresholds { bright, dim, max_delay } = thresholds
   bright == 0.0 or dim == 0.0 or max_delay == 0.0
+}
+
+pub spec fn has_good_times(camera: Camera, dim: F32, charges: [F32], times: [F32]) -> Bool {
+  every image in 0..charges.size / camera.pixels.size {
+    every pixel in 0..camera.pixels.size {
+      not is_bad_time(camera, dim, charges, times, image, pixel)
+    }
+  }
+}
+
+spec fn is_first_bad_time(
+  camera: Camera,
+  dim: F32,
+  charges: [F32],
+  times: [F32],
+  at: Place,
+) -> Bool {
+  is_bad_time(camera, dim, charges, times, at.image, at.pixel) and every image in 0..=at.image {
+    every pixel in 0..camera.pixels.size {
+      (image == at.image and pixel >= at.pixel)
+        or not is_bad_time(camera, dim, charges, times, image, pixel)
+    }
+  }
+}
+
+// The pixel works and is dim or bright, and its time is finite but beyond the limit.
+spec fn is_bad_time(
+  camera: Camera,
+  dim: F32,
+  charges: [F32],
+  times: [F32],
+  image: Int,
+  pixel: Int,
+) -> Bool {
+  charge = image_of(charges, camera, image).get(pixel) else return false
+  time = image_of(times, camera, image).get(pixel) else return false
+  not camera.pixels[pixel].is_broken
+    and charge >= dim
+    and time.is_finite()
+    and not -1_000_000.0 <= time <= 1_000_000.0
 }
 
 // Each survivor has the very bits that it had before, and every other pixel is zero.
