@@ -15,6 +15,7 @@
 9. Corrections that are all zero give the very same finding as an empty list, which corrects nothing.
 10. A correction moves only its own telescope's streak.
 11. Thresholds or a selection with any setting left out are refused. That can't be told from 0, so no setting may be 0.
+12. A batch is never cleaned by a finite time that isn't from -1,000,000 to 1,000,000.
 
 ## Other rules
 - A camera is refused unless it's a honeycomb: each pixel has one to six neighbors that are more than 0.8 and at most 1.2 spacings away, and no other pixel nearer than 1.5. At least one pixel has all six. Its x and y have to be within 90 degrees of the pointing, and its spacing above 0 and at most 90.
@@ -22,7 +23,8 @@
 - Broken pixels just inside the rim are part of the edge. A broken pixel or a dead module further in cuts nothing off, and its missing light isn't estimated.
 - Cleaning keeps a lone bright pixel, and zeroes a broken one.
 - One charge that isn't finite refuses its whole batch, unless that pixel is broken.
-- A time that isn't finite is accepted, and is close to no other. Times are subtracted as floats, so they should count from the event's trigger.
+- A time that isn't finite is accepted, and is close to no other. Times are subtracted as floats.
+- A finite time beyond rule 12's limit refuses its whole batch if its pixel works and has at least the dim charge, even if that pixel has no lit neighbor. The refusal names the first such pixel in the batch and its image, counting from 0. Any other refusal comes first, even a bad charge in a later image.
 - Thresholds have to be finite, with 0 < dim <= bright and 0 < max_delay.
 - Measuring doesn't check that a batch was cleaned. A pixel is lit if it works and its charge is above zero, and by default all of an image's lit pixels make one streak. With `main_island_only`, just its main island does.
 - Two lit pixels are in one island exactly if a path of neighbors joins them, over pixels that are lit or broken. The broken ones aren't among the island's pixels.

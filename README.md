@@ -36,7 +36,8 @@ bool locate(std::span<const showers::StreakOrNone> streaks,
 ```
 
 - **Positions are in degrees on the sky,** from where the telescopes all point, with the same x and y for every camera. So are the spacing between pixels, a streak's length, width and angle, and a direction.
-- **A batch** is any number of images from one camera, one after another, each with a float for every pixel. The times have the same layout, in memory of their own. Count them from the event's trigger, since a float can't tell nanoseconds apart beyond 16 ms.
+- **A batch** is any number of images from one camera, one after another, each with a float for every pixel. The times have the same layout, in memory of their own.
+- **Count times from the event's trigger,** since large floats can't tell nanoseconds apart. A batch is refused if a working pixel with at least the dim charge has a finite time that isn't **from -1,000,000 to 1,000,000 ns.** Broken and fainter pixels may hold any time. A time that isn't finite is accepted, and is close to no other.
 - **The thresholds** above are the defaults, in photoelectrons and nanoseconds. Each includes its own value.
 - **`main_island_only`** leaves stars and afterpulses out. Lit pixels that touch, or are joined by broken ones, make an island, and the streak is the island with the most pixels. That's a guess: **a star with more pixels than the shower is taken for it.** A streak's `stray_islands`, `stray_charge` and `rival_pixels` give the other islands' number, their total charge and the most pixels in any one. Without the option, all of an image's light makes its streak, and those three are 0.
 - **A streak is cut off** if it has a pixel on the edge. That's any pixel with fewer than six neighbors, any broken pixel beside one of those, and any pixel beside a broken pixel that's itself on the edge. A main island is also cut off by what may be its tail: another island that has a pixel on the edge, and shares a neighbor with it.
@@ -57,7 +58,9 @@ Ellipses, corrections and crossings are proved to follow the formulas that are w
 **Cleaning**
 - A pixel survives exactly if it works and is either bright, or dim and beside a working bright pixel that's close in time. So a broken pixel never supports a neighbor. "Beside" means within 1.2 spacings.
 - A survivor keeps its charge bit for bit, and every other pixel becomes zero.
-- A batch is accepted exactly if it has whole images, a time for each charge, finite charges in its working pixels, and sensible thresholds.
+- A batch is accepted exactly if it has whole images, a time for each charge, finite charges in its working pixels, sensible thresholds, and no finite time beyond the limit in a working pixel that's dim or bright.
+- In a batch that's accepted, a finite time beyond the limit never decides which pixels survive.
+- A refusal for a time names the first pixel in the batch that breaks the limit, and is only given if nothing else is wrong.
 - A batch that's refused isn't changed, and one that's been cleaned can always be measured.
 - A refusal for a bad charge names a working pixel whose charge isn't finite. Finding that pixel is proved. That `clean` and `measure` report the one that was found is only tested.
 

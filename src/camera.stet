@@ -41,8 +41,11 @@ pub type Camera {
   pub readonly spacing: F64,
   pub readonly neighbors: List<List<Size>>,
   pub readonly is_on_edge: List<Bool>,
+  // A copy of each pixel's flag, so that a vector loop can read many at once.
+  pub readonly is_broken: List<Bool>,
 }
   claim @pixels.size > 0 and @neighbors.size == @pixels.size
+  claim @is_broken == @pixels.map(pixel => pixel.is_broken)
   claim every around in @neighbors {
     every other in around { other < @pixels.size }
   }
@@ -189,7 +192,8 @@ export fn Camera.new(pixels: [Pixel], spacing: F64) -> Camera fails BadGeometry 
   if not neighbors.any(around => around.size == hexagon_sides) { fail :no_inside }
 
   is_on_edge = find_edge(pixels, spacing, neighbors)
-  Camera { pixels, spacing, neighbors, is_on_edge }
+  is_broken = pixels.map(pixel => pixel.is_broken)
+  Camera { pixels, spacing, neighbors, is_on_edge, is_broken }
 }
 
 // Returns how many charges each of this camera's images has.

@@ -21,10 +21,15 @@ pub proof fn default_thresholds_are_as_documented() {
   claim default_thresholds == Thresholds { bright: 10.0, dim: 5.0, max_delay: 2.0 }
 }
 
+// Up to here, floats are at most 1/16 ns apart. At 1e9, they're 64 ns apart.
+const max_time: F32 = 1_000_000.0
+
 // Zeroes every charge in a batch, except those of working pixels that are bright, or that are dim
 // and beside a working bright pixel whose time is close. `times` is laid out as `charges` is, and a
-// time that isn't finite is close to no other. A batch that's refused isn't changed. If a caller in
-// C passes charges that overlap their times, the process ends.
+// time that isn't finite is close to no other. Count times from the trigger, since a finite one has
+// to be from -1,000,000 to 1,000,000 if its pixel works and is dim or bright. A batch that's
+// refused isn't changed. If a caller in C passes charges that overlap their times, the process
+// ends.
 export fn clean(camera: Camera, thresholds: Thresholds, edit charges: [F32], times: [F32])
     fails BadBatch {
   spec is_good_batch =
@@ -56,7 +61,10 @@ export fn clean(camera: Camera, thresholds: Thresholds, edit charges: [F32], tim
   if times.size != charges.size { fail :sizes_differ }
 
   size = camera.pixels.size
-  for image in 0..count_images(camera, charges) {
+  count = count_images(camera, charges)
+  if find_bad_time(camera, thresholds.dim, charges, times) is some(at) { fail :bad_time(at) }
+
+  for image in 0..count {
     (start, end) = (image * size, (image + 1) * size)
     clean_image(camera, thresholds, edit charges[start..end], times[start..end])
   }
@@ -76,9 +84,7 @@ spec fn lacks_a_setting(thresholds: Thresholds) -> Bool {
 
 pub spec fn has_good_times(camera: Camera, dim: F32, charges: [F32], times: [F32]) -> Bool {
   every image in 0..charges.size / camera.pixels.size {
-    every pixel in 0..camera.pixels.size {
-      not is_bad_time(camera, dim, charges, times, image, pixel)
-    }
+    is_well_timed(camera, dim, image_of(charges, camera, image), image_of(times, camera, image))
   }
 }
 
@@ -89,29 +95,28 @@ spec fn is_first_bad_time(
   times: [F32],
   at: Place,
 ) -> Bool {
-  is_bad_time(camera, dim, charges, times, at.image, at.pixel) and every image in 0..=at.image {
-    every pixel in 0..camera.pixels.size {
-      (image == at.image and pixel >= at.pixel)
-        or not is_bad_time(camera, dim, charges, times, image, pixel)
+  (its_charges, its_times) =
+    (image_of(charges, camera, at.image), image_of(times, camera, at.image))
+  is_bad_time(camera, dim, its_charges, its_times, at.pixel)
+    and (every pixel in 0..at.pixel { not is_bad_time(camera, dim, its_charges, its_times, pixel) })
+    and every image in 0..at.image {
+      is_well_timed(camera, dim, image_of(charges, camera, image), image_of(times, camera, image))
     }
-  }
+}
+
+spec fn is_well_timed(camera: Camera, dim: F32, charges: [F32], times: [F32]) -> Bool {
+  every pixel in 0..camera.pixels.size { not is_bad_time(camera, dim, charges, times, pixel) }
 }
 
 // The pixel works and is dim or bright, and its time is finite but beyond the limit.
-spec fn is_bad_time(
-  camera: Camera,
-  dim: F32,
-  charges: [F32],
-  times: [F32],
-  image: Int,
-  pixel: Int,
-) -> Bool {
-  charge = image_of(charges, camera, image).get(pixel) else return false
-  time = image_of(times, camera, image).get(pixel) else return false
+spec fn is_bad_time(camera: Camera, dim: F32, charges: [F32], times: [F32], pixel: Int) -> Bool {
+  size = camera.pixels.size
+  if charges.size != size or times.size != size or not 0 <= pixel < size { return false }
+
   not camera.pixels[pixel].is_broken
-    and charge >= dim
-    and time.is_finite()
-    and not -1_000_000.0 <= time <= 1_000_000.0
+    and charges[pixel] >= dim
+    and times[pixel].is_finite()
+    and not -1_000_000.0 <= times[pixel] <= 1_000_000.0
 }
 
 // Each survivor has the very bits that it had before, and every other pixel is zero.
@@ -153,6 +158,63 @@ pub spec fn should_survive(
 
 fn Thresholds.are_valid(self) -> Bool {
   0.0 < @dim <= @bright and @bright.is_finite() and @max_delay > 0.0 and @max_delay.is_finite()
+}
+
+fn find_bad_time(camera: Camera, dim: F32, charges: [F32], times: [F32]) -> Place? {
+  require times.size == charges.size
+  claim (result is none) == has_good_times(camera, dim, charges, times)
+  claim if result is some(at) { is_first_bad_time(camera, dim, charges, times, at) }
+
+  size = camera.pixels.size
+  for image in 0..charges.size / size {
+    (start, end) = (image * size, (image + 1) * size)
+    if find_mistimed_pixel(camera, dim, charges[start..end], times[start..end]) is some(pixel) {
+      prove not is_well_timed(
+        camera,
+        dim,
+        image_of(charges, camera, image),
+        image_of(times, camera, image),
+      )
+      return Place { image, pixel }
+    }
+  }
+
+  none
+}
+
+fn find_mistimed_pixel(camera: Camera, dim: F32, charges: [F32], times: [F32]) -> Size? {
+  require charges.size == camera.pixels.size, times.size == camera.pixels.size
+  claim match result {
+    none => is_well_timed(camera, dim, charges, times)
+    some(found) => is_bad_time(camera, dim, charges, times, found)
+      and every pixel in 0..found { not is_bad_time(camera, dim, charges, times, pixel) }
+  }
+
+  if not has_mistimed_pixel(camera, dim, charges, times) { return none }
+
+  for pixel, charge in charges {
+    if is_mistimed(camera.is_broken[pixel], dim, charge, times[pixel]) { return pixel }
+  }
+
+  none
+}
+
+// This has no early exit, so that it can test many pixels at once.
+simd fn has_mistimed_pixel(camera: Camera, dim: F32, charges: [F32], times: [F32]) -> Bool {
+  require charges.size == camera.is_broken.size, times.size == charges.size
+  claim result == not is_well_timed(camera, dim, charges, times)
+
+  var any_bad: u32 = 0
+  for pixel, charge in charges {
+    any_bad |= u32(is_mistimed(camera.is_broken[pixel], dim, charge, times[pixel]))
+  }
+
+  any_bad != 0
+}
+
+// A broken or fainter pixel may hold any time, since it's never used.
+inline fn is_mistimed(is_broken: Bool, dim: F32, charge: F32, time: F32) -> Bool {
+  not is_broken and charge >= dim and max_time < time.abs() < F32.infinity()
 }
 
 // This needs no copy of the image. Only working bright pixels give support, and those never change.

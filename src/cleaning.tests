@@ -1,5 +1,4 @@
 import random
-import ./batch { Place }
 import ./honeycomb { Cell, cell, cells, hexagon, paint, steps }
 
 // Cleans an image in which only the middle row has light, and returns that row's first pixels.
@@ -56,7 +55,69 @@ test "a time that isn't finite is close to no other" {
 }
 
 test "times that are too large to tell 30 ns apart are refused" {
-  expect clean_row([20.0, 6.0], [1e9, F32(1e9 + 30.0)]) fails _
+  expect clean_row([20.0, 6.0], [1e9, F32(1e9 + 30.0)]) fails :bad_time(_)
+}
+
+// Cleans an image that has 20 in pixel 63 and 6 in pixel 64, and returns those two.
+fn clean_pair(bright_time: F32, dim_time: F32) -> List<F32> {
+  var charges = paint(6, [(cell(0, 0), 20.0), (cell(1, 0), 6.0)])
+  times = paint(6, [(cell(0, 0), bright_time), (cell(1, 0), dim_time)])
+  clean(hexagon(6), default_thresholds, edit charges, times)
+  copy charges[63..65]
+}
+
+test "the limit on times includes its ends, and nothing beyond" {
+  expect clean_pair(1_000_000.0, 999_998.0) == [20.0, 6.0]
+  expect clean_pair(-1_000_000.0, -999_970.0) == [20.0, 0.0]
+  expect clean_pair(1e9, F32(1e9 + 30.0)) fails :bad_time(Place { image: 0, pixel: 63 })
+  expect clean_pair(1_000_000.0, 1_000_001.0) fails :bad_time(Place { image: 0, pixel: 64 })
+  expect clean_pair(0.0, -1_000_001.0) fails :bad_time(Place { image: 0, pixel: 64 })
+
+  beyond = each(F32(1), F32(-1)) * each(F32(1_000_000.0625), F32.max_value())
+  expect clean_pair(0.0, beyond) fails :bad_time(Place { image: 0, pixel: 64 })
+}
+
+test "a broken or faint pixel may hold any time, and so may any pixel if it isn't finite" {
+  camera = hexagon(6, broken: [cell(0, 1)])
+  image =
+    paint(6, [(cell(0, 0), 20.0), (cell(1, 0), 4.9), (cell(-1, 0), 6.0), (cell(0, 1), 4095.0)])
+  not_finite = each(F32.infinity(), -F32.infinity(), F32.nan())
+  times = paint(6, [(cell(1, 0), 1e30), (cell(-1, 0), not_finite), (cell(0, 1), 1e30)])
+  var charges = copy image
+  clean(camera, default_thresholds, edit charges, times)
+  expect charges == paint(6, [(cell(0, 0), 20.0)])
+
+  charges = copy image
+  charges[64] = 5.0
+  expect clean(camera, default_thresholds, edit charges, times) fails :bad_time(Place {
+    image: 0,
+    pixel: 64,
+  })
+}
+
+// Returns why a batch is refused, and checks that it's left as it was.
+fn refusal(camera: Camera, thresholds: Thresholds, charges: [F32], times: [F32]) -> BadBatch? {
+  var after = copy charges
+  clean(camera, thresholds, edit after, times) catch problem {
+    expect after.map(charge => charge.bits()) == charges.map(charge => charge.bits())
+    return problem
+  }
+
+  none
+}
+
+test "the first bad time is named, unless the batch has any other fault" {
+  (camera, usual) = (hexagon(6), default_thresholds)
+  image = paint(6, [(cell(0, 0), 20.0), (cell(1, 0), 6.0), (cell(2, 0), 3.0)])
+  var charges = image + image + image
+  times = List.filled(127, F32(0)) + List.filled(2 * 127, F32(1e9))
+  expect refusal(camera, usual, charges, times) == :bad_time(Place { image: 1, pixel: 63 })
+  expect refusal(camera, usual, charges[..300], times[..300]) == :partial_image
+  expect refusal(camera, usual, charges[..254], times) == :sizes_differ
+  expect refusal(camera, Thresholds { ..usual, max_delay: 0.0 }, charges, times) == :bad_thresholds
+
+  charges[2 * 127 + 62] = F32.nan()
+  expect refusal(camera, usual, charges, times) == :bad_charge(Place { image: 2, pixel: 62 })
 }
 
 test "an empty batch is accepted" {
@@ -146,4 +207,23 @@ test "a batch is cleaned as the plain model cleans each image, and only once" (s
     clean(camera, default_thresholds, edit charges, times)
     expect charges == expected
   }
+}
+
+test "a batch is refused for the time that a plain search finds, whatever is dim" (seed: u32) {
+  var rng = random.new(seed)
+  grid = cells(3)
+  broken = grid.filter(_ => rng.below(6) == 0)
+  thresholds = Thresholds { ..default_thresholds, dim: F32(1 + rng.below(10)) }
+  odd_times: [F32; 6] = [1e6, -1e6, 1_000_001.0, -1e30, F32.infinity(), F32.nan()]
+  charges = List.filled_by(3 * grid.size, _ => F32(rng.below(14) - 2))
+  times = charges.map(_ => if rng.below(20) == 0 { odd_times[rng.below(6)] } else { F32(0) })
+
+  var expected: BadBatch? = none
+  for at, time in reverse times {
+    place = Place { image: at / grid.size, pixel: at % grid.size }
+    is_used = charges[at] >= thresholds.dim and not broken.has(grid[place.pixel])
+    if is_used and time.is_finite() and not -1e6 <= time <= 1e6 { expected = :bad_time(place) }
+  }
+
+  expect refusal(hexagon(3, broken), thresholds, charges, times) == expected
 }

@@ -92,6 +92,27 @@ static void leaves_a_refused_batch_alone() {
   EXPECT(charges == before && charges[0] == 1);
 }
 
+// The built library tests many times at once, so this tries each place in a batch.
+static void refuses_a_far_time_wherever_it_would_be_used() {
+  auto pixels = hexagon(6);
+  for (size_t at = 0; at < pixels.size(); at += 10) pixels[at].is_broken = true;
+  showers::Camera camera(pixels, spacing);
+  for (size_t at = 0; at < 2 * 127; at++) {
+    std::vector<float> charges(2 * 127, 4.9f), times(2 * 127, 1e9);
+    charges[at] = 5;
+    auto before = charges;
+    auto message = refusal([&] { camera.clean(charges, times); });
+    if (pixels[at % 127].is_broken) {
+      EXPECT(message == "not refused" && charges == std::vector<float>(2 * 127));
+    } else {
+      EXPECT(message == "the time of pixel " + std::to_string(at % 127) + " in image " +
+                            std::to_string(at / 127) +
+                            " isn't from -1,000,000 to 1,000,000 ns: count times from the trigger");
+      EXPECT(charges == before);
+    }
+  }
+}
+
 // A pipeline may keep charges and times in one buffer, and get any offset or size wrong.
 static void cleans_or_refuses_any_parts_of_a_buffer() {
   constexpr size_t room = 30;
@@ -456,6 +477,7 @@ int main() {
   refuses_bad_geometry();
   cleans_in_place();
   leaves_a_refused_batch_alone();
+  refuses_a_far_time_wherever_it_would_be_used();
   cleans_or_refuses_any_parts_of_a_buffer();
   measures_each_image();
   intersects_axes();
