@@ -217,15 +217,53 @@ inline fn is_mistimed(is_broken: Bool, dim: F32, charge: F32, time: F32) -> Bool
   not is_broken and charge >= dim and max_time < time.abs() < F32.infinity()
 }
 
+// Most runs of this many pixels hold only noise, and can be zeroed at once.
+const run_size = 16
+
 // This needs no copy of the image. Only working bright pixels give support, and those never change.
-fn clean_image(camera: Camera, thresholds: Thresholds, edit charges: [F32], times: [F32]) {
+simd fn clean_image(camera: Camera, thresholds: Thresholds, edit charges: [F32], times: [F32]) {
   require charges.size == camera.pixels.size, times.size == camera.pixels.size
   require thresholds.are_valid()
   claim is_cleaned(camera, thresholds, old charges, times, charges)
 
-  for pixel in 0..charges.size {
-    if not survives(camera, thresholds, charges, times, pixel) { charges[pixel] = 0.0 }
+  for start in 0..charges.size by run_size {
+    invariant is_cleaned_up_to(start, camera, thresholds, old charges, times, charges)
+
+    end = start + run_size
+    if end <= charges.size and is_all_noise(charges[start..end], thresholds.dim) {
+      charges[start..end].fill(0.0)
+      continue
+    }
+
+    for pixel in start..min(end, charges.size) {
+      invariant is_cleaned_up_to(pixel, camera, thresholds, old charges, times, charges)
+
+      if not survives(camera, thresholds, charges, times, pixel) { charges[pixel] = 0.0 }
+    }
   }
+}
+
+// The pixels before `end` are cleaned, and the rest are as they were.
+spec fn is_cleaned_up_to(
+  end: Int,
+  camera: Camera,
+  thresholds: Thresholds,
+  before: [F32],
+  times: [F32],
+  after: [F32],
+) -> Bool {
+  after.size == before.size and every pixel in 0..before.size {
+    is_kept = pixel >= end or should_survive(camera, thresholds, before, times, pixel)
+    identical(after[pixel], if is_kept { before[pixel] } else { F32(0) })
+  }
+}
+
+inline fn is_all_noise(charges: [F32], dim: F32) -> Bool {
+  claim result == every charge in charges { not charge >= dim }
+
+  var any_light: u32 = 0
+  for charge in charges { any_light |= u32(charge >= dim) }
+  any_light == 0
 }
 
 inline fn survives(

@@ -209,6 +209,17 @@ test "a batch is cleaned as the plain model cleans each image, and only once" (s
   }
 }
 
+test "so is an image that's nearly all noise, wherever its light is" {
+  grid = cells(4)
+  var charges = List.filled(grid.size, F32(4.9))
+  times = List.filled(grid.size, F32(0))
+  at = each(1..grid.size)
+  charges[at - 1..at + 1].copy_from(each([F32(5), F32(10)], [F32(10), F32(5)]))
+  expected = plain_clean(grid, [], charges, times)
+  clean(hexagon(4), default_thresholds, edit charges, times)
+  expect charges == expected
+}
+
 test "a batch is refused for the time that a plain search finds, whatever is dim" (seed: u32) {
   var rng = random.new(seed)
   grid = cells(3)
