@@ -39,7 +39,11 @@ bool locate(std::span<const showers::StreakOrNone> streaks,
 - **A batch** is any number of images from one camera, one after another, each with a float for every pixel. The times have the same layout, in memory of their own.
 - **Count times from the event's trigger,** since large floats can't tell nanoseconds apart. A batch is refused if a working pixel with at least the dim charge has a finite time that isn't **from -1,000,000 to 1,000,000 ns.** Broken and fainter pixels may hold any time. A time that isn't finite is accepted, and is close to no other.
 - **The thresholds** above are the defaults, in photoelectrons and nanoseconds. Each includes its own value.
-- **`main_island_only`** leaves stars and afterpulses out. Lit pixels that touch, or are joined by broken ones, make an island, and the streak is the island with the most pixels. That's a guess: **a star with more pixels than the shower is taken for it.** A streak's `stray_islands`, `stray_charge` and `rival_pixels` give the other islands' number, their total charge and the most pixels in any one. Without the option, all of an image's light makes its streak, and those three are 0.
+- **`main_island_only`** leaves out stars and afterpulses that lie apart from the streak. Lit pixels that touch, or are joined by broken ones, make an island, and the streak is the island with the most pixels. That's a guess: **a star with more pixels than the shower is taken for it.** A streak's `stray_islands`, `stray_charge` and `rival_pixels` give the other islands' number, their total charge and the most pixels in any one. Without the option, all of an image's light makes its streak, and those three are 0.
+- **No stray island doesn't mean a clean image.** In each of these, all three of those numbers can be 0, even with `main_island_only`:
+  - **An afterpulse or a star that touches a streak is part of it.** Bright pixels survive cleaning however late they are. An afterpulse that was 30 ns late turned one axis by 24 degrees.
+  - **So is one that's joined to it by broken pixels,** however many. A star turned one axis by 45 degrees that way.
+  - **In a telescope that missed the shower, a star is the streak,** and is trusted if it passes the selection. A three-pixel star moved a direction by 0.3 degrees.
 - **A streak is cut off** if it has a pixel on the edge. That's any pixel with fewer than six neighbors, any broken pixel beside one of those, and any pixel beside a broken pixel that's itself on the edge. A main island is also cut off by what may be its tail: another island that has a pixel on the edge, and shares a neighbor with it.
 - **A direction** is the weighted mean of the points where pairs of axes cross. By default a streak needs 3 pixels, a width under 0.9 of its length and a rival of at most 0.5 of its pixels, and axes under 10 degrees apart are nearly parallel. To change those, pass an edited copy of `showers_default_selection`.
 - **Thresholds or a selection with a setting left out are refused.** C++ fills that setting with 0, so each has to be above 0. For the strictest `max_delay` or `max_rival`, give a tiny value, such as 1e-9.
@@ -107,7 +111,7 @@ An image is *whole* if some pixels survive cleaning, and none of them is on the 
 - That the formulas give the true center, spread, axis, correction and crossing, including the angles that decide what's parallel. They're compared with cases worked by hand, with other formulas on charges of up to 100,000 photoelectrons in a pixel, and with a simulated source, but not with real telescope data.
 - That `measure` never returns a streak whose numbers are out of range, so that a cut-off streak of its own never refuses an event, and that a direction is finite. The prover can't follow `hypot`, `atan2` or `sin`. The tests try the largest and smallest charges, on the widest camera and on tiny ones. `find_direction` checks each streak's ranges on every call.
 - That broken pixels can't make a flash that reaches the rim look whole, provided that its bright pixels are in one piece. The proofs only speak of the pixels that survive, and light on the rim that's too faint or too late to survive cuts nothing off.
-- That the main island is the shower. With a two-pixel star and an afterpulse in each simulated image, the error that 68% of directions stay within is less than 5% above a dark sky's. Moonlight isn't simulated.
+- That the main island is usually the shower. With a two-pixel star and an afterpulse in each simulated image, the error that 68% of directions stay within is less than 5% above a dark sky's. Moonlight isn't simulated. The three ways above in which stray light goes unnoticed each have a test too.
 - That corrections restore the accuracy. With simulated shifts of about 0.05 degrees and turns of up to 1, the 68% error is less than 10% above that of rigid telescopes, and over 40% above it without them.
 - That an image's time grows in proportion to the camera's pixels. It's timed on 331 and 10,981 pixels: all lit, a third lit and apart, and a third lit with the rest broken.
 - Which reason a refusal gives, beyond what's said above, and which pixel it names in a bad geometry.

@@ -4,8 +4,9 @@ import random
 import ./src/camera { Camera, Pixel }
 import ./src/cleaning { Thresholds, clean, default_thresholds }
 import ./src/direction { Finding, Selection, default_selection, find_direction }
+import ./src/ellipse { Ellipse }
 import ./src/honeycomb { Cell, cell, cells, hexagon, paint, spacing, steps }
-import ./src/streaks { MeasureOptions, measure }
+import ./src/streaks { MeasureOptions, Streak, measure }
 
 // Takes a bright line of pixels from each telescope, with noise on every other pixel.
 fn observe(camera: Camera, lines: [List<Cell>], main_island_only: Bool = false) -> Finding {
@@ -28,6 +29,44 @@ test "an afterpulse doesn't turn a main island's axis" {
   under_dark_sky = observe(hexagon(4), [along_row, along_diagonal])
   expect observe(hexagon(4), lines) != under_dark_sky
   expect observe(hexagon(4), lines, main_island_only: true) == under_dark_sky
+}
+
+// Returns an image's main island, and checks that it shows no stray light. README.md warns of the
+// three images below.
+fn innocent_streak(lit: [(Cell, F32)], times: [(Cell, F32)] = [], broken: [Cell] = []) -> Streak {
+  camera = hexagon(6, broken)
+  var charges = paint(6, lit)
+  clean(camera, default_thresholds, edit charges, paint(6, times))
+  seen = measure(camera, charges, MeasureOptions { main_island_only: true })
+  streak = seen[0] else panic("the image is lit")
+  expect streak.stray_islands == 0 and streak.stray_charge == 0.0 and streak.rival_pixels == 0
+  streak
+}
+
+test "a bright afterpulse that touches a streak joins it, however late it is" {
+  streak = innocent_streak(
+    [(cell(-1, 0), 20.0), (cell(0, 0), 40.0), (cell(1, 0), 20.0), (cell(1, 1), 100.0)],
+    times: [(cell(1, 1), 30.0)],
+  )
+  expect streak.pixel_count == 4 and streak.ellipse.angle.to_fixed(4) == "23.6347"
+}
+
+test "broken pixels can join a star to a streak" {
+  streak = innocent_streak(
+    [(cell(-3, 0), 20.0), (cell(-2, 0), 40.0), (cell(-1, 0), 20.0), (cell(-1, 3), 500.0)],
+    broken: [cell(-1, 1), cell(-1, 2)],
+  )
+  expect streak.pixel_count == 4 and streak.ellipse.angle.to_fixed(4) == "44.8236"
+}
+
+test "a star is trusted in a telescope that missed the shower" {
+  star = innocent_streak([(cell(0, 3), 500.0), (cell(1, 3), 200.0), (cell(0, 4), 100.0)])
+  level = Ellipse { x: -1.0, y: 0.0, length: 0.3, width: 0.1, angle: 0.0 }
+  a = Streak { ellipse: level, charge: 100.0, pixel_count: 6, is_cut_off: false }
+  b = Streak { ..a, ellipse: Ellipse { ..level, x: 0.0, y: 1.0, angle: 90.0 } }
+  expect find_direction([a, b, star], default_selection) is :direction(found)
+    and found.streak_count == 3
+    and (found.x.to_fixed(4), found.y.to_fixed(4)) == ("-0.0567", "0.2945")
 }
 
 test "a main island with a large rival, or a tail on the rim, gives no direction" {

@@ -6,7 +6,8 @@ import ./ellipse { Ellipse, Spot, is_ellipse_of }
 import ./islands { find_main_island, is_lit, island_alone, island_size, reaches_edge }
 
 pub data MeasureOptions {
-  // Leaves stray light out, by measuring only the island that has the most pixels in each image.
+  // Measures only the island that has the most pixels in each image. That leaves out stray light
+  // that lies apart from it, but not any that's joined to it.
   main_island_only: Bool = false,
 }
 
@@ -18,7 +19,7 @@ pub data Streak {
   // It has a pixel on the camera's edge, or a stray island that could be its tail has, so some of
   // its light may be missing.
   is_cut_off: Bool,
-  // How many other islands of light were left out of it.
+  // How many other islands of light were left out of it. Even with none, it may hold stray light.
   stray_islands: Int = 0,
   // The total charge of those islands.
   stray_charge: F64 = 0.0,
