@@ -3,6 +3,7 @@
 #include <chrono>
 #include <cstdio>
 #include <cstdlib>
+#include <future>
 #include <thread>
 #include <tuple>
 
@@ -218,6 +219,24 @@ static void corrects_each_telescope() {
   EXPECT(refusal(find) == "the event needs one correction for each telescope, or none at all");
   event[1].value.ellipse.angle = 91;
   EXPECT(refusal(find) == "streak 1 has a number that's out of range");
+}
+
+static bool is_at(const showers::Finding &finding, double x, double y) {
+  return finding.kind == showers_Finding_direction &&
+         std::hypot(finding.direction.x - x, finding.direction.y - y) < 1e-12;
+}
+
+// These axes cross at (0, 0), or at (-0.2, 0.1) once they're shifted.
+static const std::vector<showers::StreakOrNone> crossed = {streak_at(-1, 0, 0), streak_at(0, 1, 90)};
+static const std::vector<showers::Correction> shifts = {{0.3, 0.1, 0}, {-0.2, 0.4, 0}};
+
+static void finds_a_direction_on_another_thread() {
+  auto plain = std::async(showers::find_direction, crossed, showers_default_selection);
+  auto corrected = std::async(showers::find_direction, crossed, showers_default_selection, shifts);
+  EXPECT(is_at(plain.get(), 0, 0) && is_at(corrected.get(), -0.2, 0.1));
+
+  auto refused = std::async(std::launch::async, showers::find_direction, crossed, showers::Selection{});
+  EXPECT(refusal([&] { refused.get(); }).starts_with("the selection"));
 }
 
 // The wrapper supplies these when a caller leaves them out.
@@ -483,6 +502,7 @@ int main() {
   intersects_axes();
   leaves_out_a_streak_with_a_large_rival();
   corrects_each_telescope();
+  finds_a_direction_on_another_thread();
   uses_the_documented_defaults();
   refuses_any_setting_that_is_left_out();
   weighs_a_bright_shower_in_full();
