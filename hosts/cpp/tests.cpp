@@ -3,6 +3,7 @@
 #include <chrono>
 #include <cstdio>
 #include <cstdlib>
+#include <functional>
 #include <future>
 #include <thread>
 #include <tuple>
@@ -237,6 +238,39 @@ static void finds_a_direction_on_another_thread() {
 
   auto refused = std::async(std::launch::async, showers::find_direction, crossed, showers::Selection{});
   EXPECT(refusal([&] { refused.get(); }).starts_with("the selection"));
+}
+
+// Tries the usual ways of handing a function over, as one that takes these parameters.
+template <typename... Parameters>
+static void expect_any_handover_finds(double x, double y, Parameters... arguments) {
+  using Signature = showers::Finding(Parameters...);
+  Signature *pointer = showers::find_direction, *address = &showers::find_direction;
+  Signature &reference = showers::find_direction;
+  std::function<Signature> stored = showers::find_direction;
+  std::packaged_task<Signature> task(showers::find_direction);
+  task(arguments...);
+
+  for (auto finding : {pointer(arguments...), address(arguments...), reference(arguments...),
+                       stored(arguments...), task.get_future().get(),
+                       std::invoke(showers::find_direction, arguments...),
+                       std::bind(showers::find_direction, arguments...)(),
+                       std::async(showers::find_direction, arguments...).get(),
+                       std::async(&showers::find_direction, arguments...).get()}) {
+    EXPECT(is_at(finding, x, y));
+  }
+}
+
+// Each list of parameters that find_direction has ever had stays here.
+static void keeps_every_way_of_calling_find_direction() {
+  using Streaks = std::span<const showers::StreakOrNone>;
+  using Selection = const showers::Selection &;
+  using Corrections = std::span<const showers::Correction>;
+  Selection usual = showers_default_selection;
+  expect_any_handover_finds<Streaks, Selection>(0, 0, crossed, usual);
+  expect_any_handover_finds<Streaks, Selection, Corrections>(-0.2, 0.1, crossed, usual, shifts);
+
+  // A direct call may also give each argument in braces.
+  EXPECT(is_at(showers::find_direction({crossed.data(), 2}, {3, 0.9, 10, 0.5}, {}), 0, 0));
 }
 
 // The wrapper supplies these when a caller leaves them out.
@@ -503,6 +537,7 @@ int main() {
   leaves_out_a_streak_with_a_large_rival();
   corrects_each_telescope();
   finds_a_direction_on_another_thread();
+  keeps_every_way_of_calling_find_direction();
   uses_the_documented_defaults();
   refuses_any_setting_that_is_left_out();
   weighs_a_bright_shower_in_full();
