@@ -48,7 +48,8 @@ bool locate(std::span<const showers::StreakOrNone> streaks,
 - **A direction** is the weighted mean of the points where pairs of axes cross. By default a streak needs 3 pixels, a width under 0.9 of its length and a rival of at most 0.5 of its pixels, and axes under 10 degrees apart are nearly parallel. To change those, pass an edited copy of `showers_default_selection`.
 - **Thresholds or a selection with a setting left out are refused.** C++ fills that setting with 0, so each has to be above 0. For the strictest `max_delay` or `max_rival`, give a tiny value, such as 1e-9.
 - **Corrections** undo each telescope's bending. Leave them out, or give one for each telescope in the streaks' order, including those that saw nothing. Each turns its streak about (0, 0), from +x toward +y, by -5 to 5 degrees, and then moves it by an x and y from -1 to 1. The same streaks and pairs are used as without them, except that **a pair is left out if its corrections make it nearly parallel.** An event that has no other pair then has no direction.
-- **Bad input** throws `showers::Refused`, with a message that says what's wrong. Several threads may use one camera at once.
+- **Bad input** throws `showers::Refused`, with a message that says what's wrong.
+- **Several threads** may use one camera at once. `find_direction` is a function object, so `std::async(showers::find_direction, streaks, selection)` works, with or without corrections after those.
 
 On one core, an event of four 1,027-pixel images takes about 15 microseconds, or 24 with `main_island_only`. With that option, an image that's full of light takes 30 to 50 ns for each pixel. Building a camera compares every pair of pixels, which takes 4 ms for 2,000 of them and 10 s for 100,000.
 

@@ -97,17 +97,41 @@ class Camera {
   detail::Owned<showers_Camera> handle_{nullptr, drop};
 };
 
+namespace detail {
+
+struct DirectionFinder {
+  Finding operator()(std::span<const StreakOrNone> streaks,
+                     const Selection &selection = showers_default_selection,
+                     std::span<const Correction> corrections = {}) const {
+    auto outcome = showers_find_direction({streaks.data(), streaks.size()}, &selection,
+                                          {corrections.data(), corrections.size()});
+    if (outcome.kind == showers_FindingOrBadEvent_failed) {
+      refuse(showers_describe_event(&outcome.failed));
+    }
+    return outcome.ok;
+  }
+
+  // These let it be kept as a function's pointer or reference, and be named with an &.
+  using Plain = Finding(std::span<const StreakOrNone>, const Selection &);
+  using Corrected = Finding(std::span<const StreakOrNone>, const Selection &,
+                            std::span<const Correction>);
+  constexpr operator Plain &() const { return call; }
+  constexpr operator Corrected &() const { return call; }
+  constexpr DirectionFinder operator&() const { return *this; }
+
+ private:
+  static Finding call(auto... arguments) { return DirectionFinder{}(arguments...); }
+};
+
+}  // namespace detail
+
+// find_direction(streaks, selection = showers_default_selection, corrections = {})
+//
 // Intersects the axes of one event's streaks. The finding only has a direction if its kind is
 // showers_Finding_direction. `corrections` is empty, or has one for each of `streaks`.
-inline Finding find_direction(std::span<const StreakOrNone> streaks,
-                              const Selection &selection = showers_default_selection,
-                              std::span<const Correction> corrections = {}) {
-  auto outcome = showers_find_direction({streaks.data(), streaks.size()}, &selection,
-                                        {corrections.data(), corrections.size()});
-  if (outcome.kind == showers_FindingOrBadEvent_failed) {
-    detail::refuse(showers_describe_event(&outcome.failed));
-  }
-  return outcome.ok;
-}
+//
+// It's an object so that std::async can take it by name. A function would lose its default
+// arguments there, and overloads would be ambiguous.
+inline constexpr detail::DirectionFinder find_direction;
 
 }  // namespace showers
