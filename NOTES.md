@@ -1,7 +1,7 @@
 # Notes
 
 ## Open questions about the spec
-- **Should a pair be used if its corrections make it nearly parallel?** The pointing ticket asks for the same pairs as without corrections, but SPEC.md says that nearly parallel axes never produce a direction. Axes at 0 and 10 degrees, turned by 5 and -5, don't cross at all. Rule 5 is kept, so such a pair is left out, and an event with no other pair is `nearly_parallel`. Two calibrations can therefore differ in their pairs, but only where a pair is nearer to min_angle than its two turns are to each other. A smaller limit for corrected axes would make that rarer.
+None.
 
 ## Rules that must always hold
 1. A dim pixel survives only beside a bright one that's close to it in time. Bright pixels and such dim ones are never lost, and everything else becomes zero.

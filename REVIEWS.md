@@ -49,3 +49,9 @@ The gaps above are still open. Images and streaks are as described there, and ti
 6. **A batch from another camera is cleaned in place, if its size happens to fit.** 32 images of 960 pixels were accepted as 15 images of 2,048, and 13 of their 308 true survivors were zeroed. Should a call say how many images it expects?
 7. **Rounding decides delays that are exactly `max_delay`.** With times in tenths of a nanosecond from 0 to 39.9, 16 of the 380 pairs that are 2 ns apart lose their dim pixel, such as 2.3 and 4.3. Should the limit allow for rounding?
 8. **Passing `find_direction` itself no longer compiles,** though the pointing ticket says that today's calls work as they are. `std::async(showers::find_direction, streaks, selection)` compiled before it, and now needs a lambda or a third argument. Direct calls are unchanged. Does the pipeline do this?
+
+## 2027-01-08, the owner's decisions
+None of the gaps above is still open.
+- **Mended:** gap 5 of the first review, and gaps 1 and 8 of the second.
+- **Kept, with a warning in README.md:** gaps 2 and 3 of the first review, and gap 3 of the second.
+- **Kept as they are:** all the others. So a pair that its corrections make nearly parallel stays out, and corrected axes get no smaller limit.
