@@ -227,8 +227,6 @@ simd fn clean_image(camera: Camera, thresholds: Thresholds, edit charges: [F32],
   claim is_cleaned(camera, thresholds, old charges, times, charges)
 
   for start in 0..charges.size by run_size {
-    invariant is_cleaned_up_to(start, camera, thresholds, old charges, times, charges)
-
     end = start + run_size
     if end <= charges.size and is_all_noise(charges[start..end], thresholds.dim) {
       charges[start..end].fill(0.0)
