@@ -84,7 +84,7 @@ Ellipses, corrections and crossings are proved to follow the formulas that are w
 **Directions**
 
 A streak is *trusted* if it isn't cut off and passes the selection. Two trusted streaks are a *usable pair* if their axes are at least `min_angle` apart, both as given and as corrected.
-- An event is accepted exactly if its selection, its corrections and all its streaks are within the limits that NOTES.md gives. So even a cut-off streak refuses its event if it has a number out of range.
+- An event is accepted exactly if its selection and all its streaks are within the limits that NOTES.md gives, and its corrections are as described above. So even a cut-off streak refuses its event if it has a number out of range.
 - A streak that a refusal names is out of range. A correction that it names is the first that's out of range, and corrections are only blamed if the selection and the streaks are good.
 - An accepted event has a direction exactly if it has a usable pair.
 - The direction is the mean of the points where the usable pairs' corrected axes cross, with the weights that NOTES.md gives. Nearly parallel axes are never crossed: rounding takes at most 1e-12 degrees off `min_angle` as the axes are turned.
