@@ -4,7 +4,7 @@ import random
 import ./src/camera { Camera, Pixel }
 import ./src/cleaning { Thresholds, clean, default_thresholds }
 import ./src/direction { Finding, Selection, default_selection, find_direction }
-import ./src/ellipse { Ellipse }
+import ./src/events { is_at, level_streak, upright_streak }
 import ./src/honeycomb { Cell, cell, cells, hexagon, paint, spacing, steps }
 import ./src/streaks { MeasureOptions, Streak, measure }
 
@@ -61,12 +61,8 @@ test "broken pixels can join a star to a streak" {
 
 test "a star is trusted in a telescope that missed the shower" {
   star = innocent_streak([(cell(0, 3), 500.0), (cell(1, 3), 200.0), (cell(0, 4), 100.0)])
-  level = Ellipse { x: -1.0, y: 0.0, length: 0.3, width: 0.1, angle: 0.0 }
-  a = Streak { ellipse: level, charge: 100.0, pixel_count: 6, is_cut_off: false }
-  b = Streak { ..a, ellipse: Ellipse { ..level, x: 0.0, y: 1.0, angle: 90.0 } }
-  expect find_direction([a, b, star], default_selection) is :direction(found)
-    and found.streak_count == 3
-    and (found.x.to_fixed(4), found.y.to_fixed(4)) == ("-0.0567", "0.2945")
+  finding = find_direction([level_streak, upright_streak, star], default_selection)
+  expect is_at(finding, -0.0567, 0.2945, 3, places: 4)
 }
 
 test "a main island with a large rival, or a tail on the rim, gives no direction" {

@@ -1,4 +1,5 @@
 import random
+import ./events { centered, is_at, level_streak, upright_streak }
 
 // Returns a streak whose axis runs through (x, y), and whose center is one degree from there.
 fn through(x: F64, y: F64, angle: F64, charge: F64 = 100.0) -> Streak {
@@ -17,12 +18,6 @@ fn through(x: F64, y: F64, angle: F64, charge: F64 = 100.0) -> Streak {
 }
 
 fn find(seen: [Streak?]) -> Finding { find_direction(seen, default_selection) }
-
-fn is_at(finding: Finding, x: F64, y: F64, streak_count: Int) -> Bool {
-  finding is :direction(found)
-    and (found.x - x).hypot(found.y - y) < 1e-9
-    and found.streak_count == streak_count
-}
 
 test "two axes give the place where they cross" {
   expect is_at(find([through(0.5, -0.3, 20.0), none, through(0.5, -0.3, 90.0)]), 0.5, -0.3, 2)
@@ -268,18 +263,13 @@ test "a streak with no pixels is refused" {
 
 // Returns two streaks that point to (0, 0). The second has this rival.
 fn with_rival(rival_pixels: Int, pixel_count: Int = 6) -> List<Streak?> {
-  first = Streak {
-    ellipse: Ellipse { x: -1.0, y: 0.0, length: 0.3, width: 0.1, angle: 0.0 },
-    charge: 100.0,
+  [(level_streak, 1), (upright_streak, rival_pixels)].map(((streak, rival)) => some(Streak {
+    ..streak,
     pixel_count,
-    is_cut_off: false,
     stray_islands: 1,
     stray_charge: 50.0,
-    rival_pixels: 1,
-  }
-
-  upright = Ellipse { ..first.ellipse, x: 0.0, y: 1.0, angle: 90.0 }
-  [first, Streak { ..first, ellipse: upright, rival_pixels }]
+    rival_pixels: rival,
+  }))
 }
 
 fn allowing(max_rival: F64) -> Selection { Selection { ..default_selection, max_rival } }
@@ -337,18 +327,7 @@ test "impossible stray light refuses its event, even if the streak is cut off" {
   expect find([none, bad]) fails :bad_streak(1)
 }
 
-fn centered(x: F64, y: F64, angle: F64) -> Streak {
-  Streak {
-    ellipse: Ellipse { x, y, length: 0.3, width: 0.1, angle },
-    charge: 100.0,
-    pixel_count: 6,
-    is_cut_off: false,
-  }
-}
-
-const streak_a = centered(-1.0, 0.0, 0.0)
-const streak_b = centered(0.0, 1.0, 90.0)
-const streak_c = centered(1.0, 0.0, 45.0)
+const slanted_streak = centered(1.0, 0.0, 45.0)
 
 fn moved(x: F64, y: F64, turn: F64 = 0.0) -> Correction { Correction { x, y, turn } }
 fn turned(turn: F64) -> Correction { moved(0.0, 0.0, turn) }
@@ -357,60 +336,64 @@ fn find_corrected(seen: [Streak?], corrections: [Correction]) -> Finding {
   find_direction(seen, default_selection, corrections)
 }
 
-// The direction is (x, y) to four places.
-fn rounds_to(finding: Finding, x: F64, y: F64, streak_count: Int) -> Bool {
-  finding is :direction(found)
-    and (found.x - x).abs() < 0.00005
-    and (found.y - y).abs() < 0.00005
-    and found.streak_count == streak_count
-}
-
 test "a selection with no max_rival is refused, and a tiny one allows no rival" {
-  with_afterpulse = Streak { ..streak_b, stray_islands: 1, stray_charge: 12.0, rival_pixels: 1 }
-  seen: List<Streak?> = [streak_a, with_afterpulse]
+  with_afterpulse = Streak {
+    ..upright_streak,
+    stray_islands: 1,
+    stray_charge: 12.0,
+    rival_pixels: 1,
+  }
+
+  seen: List<Streak?> = [level_streak, with_afterpulse]
   expect is_at(find(seen), 0.0, 0.0, 2)
   expect find_direction(seen, allowing(each(0.0, -0.0))) fails :bad_selection
   expect find_direction(seen, allowing(1e-9)) == :too_few_streaks
-  expect is_at(find_direction([streak_a, streak_b], allowing(1e-9)), 0.0, 0.0, 2)
+  expect is_at(find_direction([level_streak, upright_streak], allowing(1e-9)), 0.0, 0.0, 2)
 }
 
 test "an empty list corrects nothing, and nor do zeros" {
   corrections: List<Correction> = each([], [no_correction, no_correction])
-  expect is_at(find_corrected([streak_a, streak_b], corrections), 0.0, 0.0, 2)
+  expect is_at(find_corrected([level_streak, upright_streak], corrections), 0.0, 0.0, 2)
 }
 
 test "a correction moves its streak's center" {
-  finding = find_corrected([streak_a, streak_b], [moved(0.3, 0.1), moved(-0.2, 0.4)])
+  finding = find_corrected([level_streak, upright_streak], [moved(0.3, 0.1), moved(-0.2, 0.4)])
   expect is_at(finding, -0.2, 0.1, 2)
 }
 
 test "the turn comes first, and may pass 90" {
-  finding = find_corrected([streak_a, streak_b], [no_correction, moved(0.5, 0.5, turn: 5.0)])
-  expect rounds_to(finding, 0.5437, 0.0, 2)
+  finding =
+    find_corrected([level_streak, upright_streak], [no_correction, moved(0.5, 0.5, turn: 5.0)])
+  expect is_at(finding, 0.5437, 0.0, 2, places: 4)
 }
 
 test "the turn is about (0, 0)" {
   seen: List<Streak?> = [centered(0.0, 1.0, 0.0), centered(2.0, 0.0, 90.0)]
   expect is_at(find(seen), 2.0, 1.0, 2)
-  expect rounds_to(find_corrected(seen, [moved(0.1, 0.0, turn: 3.0); 2]), 2.0449, 1.1033, 2)
+  expect is_at(find_corrected(seen, [moved(0.1, 0.0, turn: 3.0); 2]), 2.0449, 1.1033, 2, places: 4)
 }
 
 test "each telescope keeps its own correction when others are left out" {
-  seen: List<Streak?> = [none, streak_a, Streak { ..streak_c, is_cut_off: true }, streak_b]
+  seen: List<Streak?> = [
+    none,
+    level_streak,
+    Streak { ..slanted_streak, is_cut_off: true },
+    upright_streak,
+  ]
   corrections = [moved(1.0, 1.0, 5.0), moved(0.3, 0.1), moved(-1.0, -1.0, -5.0), moved(-0.2, 0.4)]
   expect is_at(find_corrected(seen, corrections), -0.2, 0.1, 2)
 }
 
 test "pairs are weighted by their corrected axes" {
-  seen: List<Streak?> = [streak_a, streak_b, streak_c]
+  seen: List<Streak?> = [level_streak, upright_streak, slanted_streak]
   expect is_at(find(seen), 0.25, -0.25, 3)
 
   finding = find_corrected(seen, [no_correction, no_correction, turned(5.0)])
-  expect rounds_to(finding, 0.2708, -0.2273, 3)
+  expect is_at(finding, 0.2708, -0.2273, 3, places: 4)
 }
 
 test "corrections never bring in a pair that was nearly parallel" {
-  expect find_corrected([streak_a, centered(0.0, 1.0, 9.0)], [turned(-5.0), turned(5.0)])
+  expect find_corrected([level_streak, centered(0.0, 1.0, 9.0)], [turned(-5.0), turned(5.0)])
     == :nearly_parallel
 }
 
@@ -425,7 +408,7 @@ test "axes that are nearly parallel once corrected give no direction" {
 
 test "a pair that's nearly parallel once corrected isn't averaged in with the others" {
   // The first two end up 2 degrees apart, and meet the third at (0, -1) and (0, 1).
-  seen: List<Streak?> = [centered(0.0, 0.0, 6.0), centered(0.0, 0.0, -6.0), streak_b]
+  seen: List<Streak?> = [centered(0.0, 0.0, 6.0), centered(0.0, 0.0, -6.0), upright_streak]
   corrections = [moved(0.0, -1.0, turn: -5.0), moved(0.0, 1.0, turn: 5.0), no_correction]
   expect is_at(find_corrected(seen, corrections), 0.0, 0.0, 3)
 }
@@ -471,13 +454,13 @@ test "a correction's limits include their ends, and nothing beyond" {
 
 test "a list of corrections of the wrong length is refused" {
   corrections = List.filled(each(1, 3), each(no_correction, turned(6.0)))
-  expect find_corrected([streak_a, streak_b], corrections) fails :wrong_correction_count
+  expect find_corrected([level_streak, upright_streak], corrections) fails :wrong_correction_count
   expect find_corrected([], corrections) fails :wrong_correction_count
 }
 
 test "the first bad correction is named, even if its telescope saw nothing" {
   bad = each(moved(1.01, 0.0), moved(0.0, -1.01), turned(5.01), moved(F64.nan(), 0.0))
-  seen: List<Streak?> = [streak_a, streak_b, none]
+  seen: List<Streak?> = [level_streak, upright_streak, none]
   expect find_corrected(seen, [no_correction, no_correction, bad]) fails :bad_correction(2)
   expect find_corrected(seen, [no_correction, bad, bad]) fails :bad_correction(1)
 }
@@ -485,7 +468,7 @@ test "the first bad correction is named, even if its telescope saw nothing" {
 test "a bad selection or streak is reported ahead of the corrections" {
   bad = each(moved(1.01, 0.0), moved(0.0, -1.01), turned(5.01), moved(F64.nan(), 0.0))
   corrections: List<Correction> = each([no_correction, no_correction, bad], [no_correction])
-  seen: List<Streak?> = [streak_a, centered(0.0, 1.0, 91.0), none]
+  seen: List<Streak?> = [level_streak, centered(0.0, 1.0, 91.0), none]
   expect find_corrected(seen, corrections) fails :bad_streak(1)
   expect find_direction(seen, allowing(2.0), corrections) fails :bad_selection
 }
