@@ -8,12 +8,21 @@ import ./src/events { is_at, level_streak, upright_streak }
 import ./src/honeycomb { Cell, cell, cells, hexagon, paint, spacing, steps }
 import ./src/streaks { MeasureOptions, Streak, measure }
 
+// Cleans a batch whose times are all zero, and measures it.
+fn clean_and_measure(
+  camera: Camera,
+  take charges: List<F32>,
+  main_island_only: Bool = false,
+  thresholds: Thresholds = default_thresholds,
+) -> List<Streak?> {
+  clean(camera, thresholds, edit charges, List.filled(charges.size, F32(0)))
+  measure(camera, charges, MeasureOptions { main_island_only })
+}
+
 // Takes a bright line of pixels from each telescope, with noise on every other pixel.
 fn observe(camera: Camera, lines: [List<Cell>], main_island_only: Bool = false) -> Finding {
-  var charges =
-    lines.flat_map(line => cells(4).map(at => if line.has(at) { F32(30) } else { F32(3) }))
-  clean(camera, default_thresholds, edit charges, List.filled(charges.size, F32(0)))
-  find_direction(measure(camera, charges, MeasureOptions { main_island_only }), default_selection)
+  charges = lines.flat_map(line => cells(4).map(at => if line.has(at) { F32(30) } else { F32(3) }))
+  find_direction(clean_and_measure(camera, charges, main_island_only), default_selection)
 }
 
 const along_row: List<Cell> = [cell(-3, 0), cell(-2, 0), cell(-1, 0)]
@@ -79,10 +88,9 @@ test "a streak that reaches the edge gives no direction, even if the pixel there
 test "nor does it if the pixel just inside the edge is broken" {
   camera = hexagon(4, broken: each(List<Cell>(), [cell(-3, 0)]))
   row = along_row + [cell(0, 0)]
-  var charges = paint(4, row.map(at => (at, F32(30))) + [(cell(-4, 0), F32(9))])
+  charges = paint(4, row.map(at => (at, F32(30))) + [(cell(-4, 0), F32(9))])
     + paint(4, along_diagonal.map(at => (at, F32(30))))
-  clean(camera, default_thresholds, edit charges, List.filled(charges.size, F32(0)))
-  expect find_direction(measure(camera, charges), default_selection) == :too_few_streaks
+  expect find_direction(clean_and_measure(camera, charges), default_selection) == :too_few_streaks
 }
 
 test "thresholds with no max_delay are refused, so they can't make a cut-off streak look whole" {
@@ -99,12 +107,6 @@ test "thresholds with no max_delay are refused, so they can't make a cut-off str
     and streak.is_cut_off
 }
 
-fn looks_whole(camera: Camera, image: [F32], options: MeasureOptions) -> Bool {
-  var charges = copy image
-  clean(camera, default_thresholds, edit charges, List.filled(charges.size, F32(0)))
-  measure(camera, charges, options)[0] is some(streak) and not streak.is_cut_off
-}
-
 // The flash is a bright core in one piece, which grows until its dim fringe is on the outer ring.
 test "a flash that reaches the rim never looks whole, whichever pixels are broken" (seed: u32) {
   var rng = random.new(seed), core: List<Cell> = [cell(0, 0)], tip = cell(0, 0)
@@ -118,10 +120,10 @@ test "a flash that reaches the rim never looks whole, whichever pixels are broke
     if core.any(bright => steps(at, bright) == 1) { F32(7) } else { F32(0) }
   })
 
-  options = MeasureOptions { main_island_only: each(false, true) }
   one_in = each(2, 5, 20)
   broken = cells(5).filter(_ => rng.below(one_in) == 0)
-  expect not looks_whole(hexagon(5, broken), image, options)
+  seen = clean_and_measure(hexagon(5, broken), image, main_island_only: each(false, true))[0]
+  expect not (seen is some(streak) and not streak.is_cut_off)
 }
 
 test "streaks along two rows give no direction" {
@@ -167,15 +169,14 @@ test "no round flash has an axis, wherever it is and however the camera is turne
 
 // Checks that images with these charges in the camera's middle are never refused further on.
 fn expect_sound_finding(camera: Camera, images: [[F32; 7]]) {
-  var charges =
-    images.flat_map(image => paint(2, List.filled_by(7, at => (cells(1)[at], image[at]))))
+  charges = images.flat_map(image => paint(2, List.filled_by(7, at => (cells(1)[at], image[at]))))
   least = F32.from_bits(1)
   thresholds = Thresholds { bright: least, dim: least, max_delay: least }
-  clean(camera, thresholds, edit charges, List.filled(charges.size, F32(0)))
+  main_island_only = each(false, true)
+  seen = clean_and_measure(camera, charges, main_island_only, thresholds)
 
   selection = Selection { min_pixels: 2, max_roundness: 1.0, min_angle: 0.001, max_rival: 1.0 }
-  options = MeasureOptions { main_island_only: each(false, true) }
-  finding = find_direction(measure(camera, charges, options), selection)
+  finding = find_direction(seen, selection)
   expect if finding is :direction(found) {
     found.x.is_finite() and found.y.is_finite()
   } else {
@@ -193,10 +194,9 @@ test "any finite charges give a finite direction or none" (images: [[F32; 7]]) {
 
 test "so do the largest and smallest charges, on the largest and smallest cameras" {
   scale = each(1e-100, 1.0, 280.0)
-  pixels = honeycomb.pixels(2).map(pixel => Pixel { x: pixel.x * scale, y: pixel.y * scale })
   a = each(F32.max_value(), F32.from_bits(1))
   b = each(F32.max_value(), F32.from_bits(1))
-  expect_sound_finding(Camera.new(pixels, spacing * scale), [
+  expect_sound_finding(hexagon(2, apart: spacing * scale), [
     [a, 0, 0, b, 0, 0, a],
     [0, 0, b, b, a, 0, 0],
     [a; 7],
@@ -208,7 +208,7 @@ test "so do the largest and smallest charges, on the largest and smallest camera
 fn four_corners() -> Camera {
   corners = [(-90.0, -90.0), (90.0, 90.0), (-90.0, 90.0), (90.0, -90.0)]
   pairs = corners.flat_map(((x, y)) => [Pixel { x, y }, Pixel { x: x - x / 90.0, y }])
-  Camera.new(pairs + honeycomb.seven_pixels(1.0), 1.0)
+  Camera.new(pairs + honeycomb.pixels(1, apart: 1.0), 1.0)
 }
 
 // Checks that an event has the same finding with and without the cut-off streaks of this batch. A
@@ -236,10 +236,7 @@ test "the longest cut-off streaks that can be measured don't refuse their event"
 test "nor does a cut-off streak of any finite charges, on a camera of any size" (seed: u32) {
   var rng = random.new(seed)
   scale = each(1e-155, 1.0, 560.0)
-  small = Camera.new(
-    honeycomb.pixels(1).map(it => Pixel { x: it.x * scale, y: it.y * scale }),
-    spacing * scale,
-  )
+  small = hexagon(1, apart: spacing * scale)
   for camera in [small, four_corners()] {
     // The wide camera's middle stays dark, so that its streaks are long.
     size = camera.pixel_count()

@@ -1,5 +1,5 @@
 import random
-import ./honeycomb { cell, cells, hexagon, seven_pixels, steps }
+import ./honeycomb { cell, cells, hexagon, steps }
 
 fn neighbors_on_grid(grid: [honeycomb.Cell]) -> List<List<Size>> {
   grid.map(here => {
@@ -53,7 +53,7 @@ test "a spacing that doesn't fit the positions is refused" {
 // Returns the neighbors in a row of pixels, which lies apart from the rest of a camera whose
 // spacing is one degree.
 fn row(xs: [F64]) -> List<List<Size>> {
-  camera = Camera.new(xs.map(x => Pixel { x, y: 10.0 }) + seven_pixels(1.0), 1.0)
+  camera = Camera.new(xs.map(x => Pixel { x, y: 10.0 }) + honeycomb.pixels(1, apart: 1.0), 1.0)
   copy camera.neighbors[..xs.size]
 }
 
@@ -71,10 +71,10 @@ test "a camera may reach 90 degrees from the pointing, and no further" {
   side = each(90.0, -90.0)
   corner = Pixel { x: side, y: side }
   expect Camera.new(
-    seven_pixels(1.0) + [corner, Pixel { x: side - side / 90.0, y: side }],
+    honeycomb.pixels(1, apart: 1.0) + [corner, Pixel { x: side - side / 90.0, y: side }],
     1.0,
   ) succeeds
-  expect Camera.new(seven_pixels(90.0), 90.0) succeeds
+  expect Camera.new(honeycomb.pixels(1, apart: 90.0), 90.0) succeeds
   expect Camera.new([corner, Pixel { x: 0.0, y: side }], 90.000001) fails :bad_spacing
   expect Camera.new([corner, Pixel { x: 0.0, y: side * 1.000001 }], 90.0) fails :bad_position(1)
 }

@@ -28,21 +28,17 @@ pub fn cells(rings: Int) -> List<Cell> {
   all
 }
 
-pub fn pixels(rings: Int, broken: [Cell] = []) -> List<Pixel> {
+// `apart` is the spacing between the pixels.
+pub fn pixels(rings: Int, broken: [Cell] = [], apart: F64 = spacing) -> List<Pixel> {
   cells(rings).map(at => Pixel {
-    x: spacing * (F64(at.q) + F64(at.r) / 2.0),
-    y: spacing * F64(at.r) * 0.75.sqrt(),
+    x: apart * (F64(at.q) + F64(at.r) / 2.0),
+    y: apart * F64(at.r) * 0.75.sqrt(),
     is_broken: broken.has(at),
   })
 }
 
-// Returns the fewest pixels that make a camera, at another spacing.
-pub fn seven_pixels(apart: F64) -> List<Pixel> {
-  pixels(1).map(pixel => Pixel { x: pixel.x / spacing * apart, y: pixel.y / spacing * apart })
-}
-
-pub fn hexagon(rings: Int, broken: [Cell] = []) -> Camera {
-  Camera.new(pixels(rings, broken), spacing)
+pub fn hexagon(rings: Int, broken: [Cell] = [], apart: F64 = spacing) -> Camera {
+  Camera.new(pixels(rings, broken, apart), apart)
 }
 
 // Returns an image that has these values, and zero everywhere else.

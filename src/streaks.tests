@@ -103,15 +103,7 @@ const shower: List<(Cell, F32)> = [(cell(-1, 0), 20.0), (cell(0, 0), 40.0), (cel
 const star_and_afterpulse: List<(Cell, F32)> = [(cell(0, 4), 500.0), (cell(-6, 0), 12.0)]
 
 // Returns a camera of six rings, with a spacing of 1.
-fn unit_camera(broken: [Cell] = []) -> Camera {
-  pixels = cells(6).map(at => Pixel {
-    x: F64(at.q) + F64(at.r) / 2.0,
-    y: F64(at.r) * 3.0.sqrt() / 2.0,
-    is_broken: broken.has(at),
-  })
-
-  Camera.new(pixels, 1.0)
-}
+fn unit_camera(broken: [Cell] = []) -> Camera { hexagon(6, broken, apart: 1.0) }
 
 fn main_streak(lit: [(Cell, F32)], broken: [Cell] = []) -> Streak {
   measure(unit_camera(broken), paint(6, lit), main_island)[0] else panic("the image is dark")
