@@ -85,7 +85,7 @@ test "a streak that reaches the edge gives no direction, even if the pixel there
   expect observe(camera, [along_row + [cell(-4, 0)], along_diagonal]) == :too_few_streaks
 }
 
-test "nor does it if the pixel just inside the edge is broken" {
+test "a streak that reaches the edge gives no direction if the pixel just inside is broken" {
   camera = hexagon(4, broken: each(List<Cell>(), [cell(-3, 0)]))
   row = along_row + [cell(0, 0)]
   charges = paint(4, row.map(at => (at, F32(30))) + [(cell(-4, 0), F32(9))])
@@ -135,7 +135,7 @@ test "a round flash gives no direction" {
   expect observe(hexagon(4), [along_row, cells(1)]) == :too_few_streaks
 }
 
-test "a round flash gives no direction under the loosest selection either" {
+test "a round flash gives no direction, even under the loosest selection" {
   middle = each(cells(2))
   flash = cells(4).filter(at => steps(at, middle) <= 1)
   charges = [along_row, flash].flat_map(lit => paint(4, lit.map(at => (at, F32(30)))))
@@ -192,7 +192,7 @@ test "any finite charges give a finite direction or none" (images: [[F32; 7]]) {
   }
 }
 
-test "so do the largest and smallest charges, on the largest and smallest cameras" {
+test "the most extreme charges and cameras give a finite direction or none" {
   scale = each(1e-100, 1.0, 280.0)
   a = each(F32.max_value(), F32.from_bits(1))
   b = each(F32.max_value(), F32.from_bits(1))
@@ -233,7 +233,7 @@ test "the longest cut-off streaks that can be measured don't refuse their event"
   expect_no_part(four_corners(), charges + List.filled(7, F32(0)))
 }
 
-test "nor does a cut-off streak of any finite charges, on a camera of any size" (seed: u32) {
+test "a cut-off streak never refuses its event, whatever its charges and camera" (seed: u32) {
   var rng = random.new(seed)
   scale = each(1e-155, 1.0, 560.0)
   small = hexagon(1, apart: spacing * scale)

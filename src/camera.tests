@@ -62,7 +62,7 @@ test "a neighbor is more than 0.8 spacings away, and at most 1.2" {
   expect row([0.0, each(0.8, 1.2000001)]) fails :off_the_honeycomb(0)
 }
 
-test "any other pixel is at least 1.5 spacings away" {
+test "a pixel that isn't a neighbor is at least 1.5 spacings away" {
   expect row([-1.0, 0.0, 1.5, 2.5]) == [[1], [0], [3], [2]]
   expect row([-1.0, 0.0, each(1.2000001, 1.4999999), 2.4]) fails :off_the_honeycomb(1)
 }

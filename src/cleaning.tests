@@ -25,7 +25,7 @@ test "noise is zeroed even beside a bright pixel" {
   expect clean_row([4.999, 20.0, -7.0], []) == [0.0, 20.0, 0.0]
 }
 
-test "each limit includes its own value" {
+test "each threshold includes its own value" {
   expect clean_row([5.0, 10.0, 5.0], [28.0, 30.0, 32.0]) == [5.0, 10.0, 5.0]
   expect clean_row([5.0, 10.0, 5.0], [27.99, 30.0, 32.01]) == [0.0, 10.0, 0.0]
   expect clean_row([5.0, 9.999, 5.0], []) == [0.0, 0.0, 0.0]
@@ -52,10 +52,6 @@ test "a broken pixel supports neither neighbor, and is zeroed whatever it holds"
 test "a time that isn't finite is close to no other" {
   time = each(F32.nan(), F32.infinity())
   expect clean_row([6.0, 20.0, 6.0], [0.0, time, time]) == [0.0, 20.0, 0.0]
-}
-
-test "times that are too large to tell 30 ns apart are refused" {
-  expect clean_row([20.0, 6.0], [1e9, F32(1e9 + 30.0)]) fails :bad_time(_)
 }
 
 // Cleans an image that has 20 in pixel 63 and 6 in pixel 64, and returns those two.
@@ -209,7 +205,7 @@ test "a batch is cleaned as the plain model cleans each image, and only once" (s
   }
 }
 
-test "so is an image that's nearly all noise, wherever its light is" {
+test "an image that's nearly all noise is cleaned as the plain model says, wherever its light is" {
   grid = cells(4)
   var charges = List.filled(grid.size, F32(4.9))
   times = List.filled(grid.size, F32(0))

@@ -361,13 +361,13 @@ test "a correction moves its streak's center" {
   expect is_at(finding, -0.2, 0.1, 2)
 }
 
-test "the turn comes first, and may pass 90" {
+test "a correction turns its streak before it moves it, and may turn it past 90" {
   finding =
     find_corrected([level_streak, upright_streak], [no_correction, moved(0.5, 0.5, turn: 5.0)])
   expect is_at(finding, 0.5437, 0.0, 2, places: 4)
 }
 
-test "the turn is about (0, 0)" {
+test "a correction turns its streak about (0, 0)" {
   seen: List<Streak?> = [centered(0.0, 1.0, 0.0), centered(2.0, 0.0, 90.0)]
   expect is_at(find(seen), 2.0, 1.0, 2)
   expect is_at(find_corrected(seen, [moved(0.1, 0.0, turn: 3.0); 2]), 2.0449, 1.1033, 2, places: 4)

@@ -124,7 +124,7 @@ test "a star and an afterpulse are left out of the main island" {
   expect streak.strays() == (2, 512.0, 1)
 }
 
-test "without the option they're part of the streak" {
+test "without main_island_only, a star and an afterpulse are part of the streak" {
   streak = measure(unit_camera(), paint(6, shower + star_and_afterpulse))[0] else panic("it's dark")
   expect streak.charge == 592.0 and streak.pixel_count == 5 and streak.is_cut_off
   expect streak.strays() == (0, 0.0, 0)
