@@ -4,7 +4,7 @@ import random
 import ./src/camera { Camera, Pixel }
 import ./src/cleaning { Thresholds, clean, default_thresholds }
 import ./src/direction { Finding, Selection, default_selection, find_direction }
-import ./src/events { is_at, level_streak, upright_streak }
+import ./src/events { centered, is_at, level_streak, upright_streak }
 import ./src/honeycomb { Cell, cell, cells, hexagon, paint, spacing, steps }
 import ./src/streaks { MeasureOptions, Streak, measure }
 
@@ -72,6 +72,32 @@ test "a star is trusted in a telescope that missed the shower" {
   star = innocent_streak([(cell(0, 3), 500.0), (cell(1, 3), 200.0), (cell(0, 4), 100.0)])
   finding = find_direction([level_streak, upright_streak, star], default_selection)
   expect is_at(finding, -0.0567, 0.2945, 3, places: 4)
+}
+
+test "a broken pixel gives a round star an axis, which is taken for the shower's" {
+  shower: List<(Cell, F32)> = [(cell(-1, -2), 20.0), (cell(0, -2), 40.0), (cell(1, -2), 20.0)]
+  halo = cells(6).filter(at => steps(at, cell(-1, 2)) == 1).map(at => (at, F32(100)))
+  with_star = shower + halo + [(cell(-1, 2), F32(300))]
+  expect is_at(cross_with_diagonal(shower), 0.2771, -0.2771, 2, places: 4)
+  expect cross_with_diagonal(with_star) == :too_few_streaks
+  expect is_at(cross_with_diagonal(with_star, broken: [cell(0, 2)]), -0.02, 0.02, 2, places: 4)
+}
+
+// Returns the finding of an image's main island and a second telescope's streak.
+fn cross_with_diagonal(lit: [(Cell, F32)], broken: [Cell] = []) -> Finding {
+  seen = clean_and_measure(hexagon(6, broken), paint(6, lit), main_island_only: true)
+  find_direction([seen[0], centered(-1.0, 1.0, -45.0)], default_selection)
+}
+
+test "a tail isn't followed over two gaps" {
+  core = [0, 1, 2].map(q => (cell(q, 0), F32(30)))
+  image = paint(6, core + [4, 6].map(q => (cell(q, 0), F32(12))))
+  main = clean_and_measure(hexagon(6), image, main_island_only: true)[0] else panic("it's dark")
+  expect main.pixel_count == 3 and not main.is_cut_off
+  expect main.stray_islands == 2 and main.stray_charge == 24.0 and main.rival_pixels == 1
+
+  all = clean_and_measure(hexagon(6), image)[0] else panic("it's dark")
+  expect all.pixel_count == 5 and all.is_cut_off
 }
 
 test "a main island with a large rival, or a tail on the rim, gives no direction" {

@@ -62,6 +62,11 @@ fn clean_pair(bright_time: F32, dim_time: F32) -> List<F32> {
   copy charges[63..65]
 }
 
+test "times are subtracted as floats, so 2.3 and 4.3 are just over 2 ns apart" {
+  expect clean_pair(2.5, 4.5) == [20.0, 6.0]
+  expect clean_pair(2.3, 4.3) == [20.0, 0.0]
+}
+
 test "the limit on times includes its ends, and nothing beyond" {
   expect clean_pair(1_000_000.0, 999_998.0) == [20.0, 6.0]
   expect clean_pair(-1_000_000.0, -999_970.0) == [20.0, 0.0]
@@ -114,6 +119,17 @@ test "the first bad time is named, unless the batch has any other fault" {
 
   charges[2 * 127 + 62] = F32.nan()
   expect refusal(camera, usual, charges, times) == :bad_charge(Place { image: 2, pixel: 62 })
+}
+
+test "a batch is refused for its thresholds, then its count of times, then a partial image" {
+  (camera, usual) = (hexagon(6), default_thresholds)
+  var charges = List.filled(128, F32(3))
+  charges[0] = F32.nan()
+  times = List.filled(128, F32(0))
+  dim_above_bright = Thresholds { ..usual, dim: 11.0 }
+  expect refusal(camera, dim_above_bright, charges, times[..127]) == :bad_thresholds
+  expect refusal(camera, usual, charges, times[..127]) == :sizes_differ
+  expect refusal(camera, usual, charges, times) == :partial_image
 }
 
 test "an empty batch is accepted" {

@@ -102,6 +102,16 @@ test "the crossing of a nearly parallel pair is never averaged in" {
   expect is_at(find(seen), 0.0, 0.0, 3)
 }
 
+test "a streak that's in no pair is still counted" {
+  finding = find([level_streak, centered(0.0, 1.0, 6.0), centered(0.0, 0.0, 12.0)])
+  expect is_at(finding, 0.0, 0.0, 3)
+}
+
+test "a direction is reported even if it's far outside the view" {
+  finding = find([centered(0.0, 2.0, 0.0), centered(0.0, -2.0, 10.0)])
+  expect is_at(finding, 22.6851, 2.0, 2, places: 4)
+}
+
 // If no pair is left out, the average is the point of least squares: the axes' pulls on it cancel.
 test "the direction is the point that's nearest to all the axes" (seed: u32) {
   var rng = random.new(seed), seen = List<Streak>()
@@ -251,6 +261,11 @@ test "a streak that can't have been measured is refused, even if it's cut off" {
   }
 
   expect find([none, through(0.0, 0.0, 20.0), bad]) fails :bad_streak(2)
+}
+
+test "the first bad streak is named" {
+  seen: List<Streak?> = [level_streak, none, centered(0.0, 1.0, 91.0), centered(181.0, 0.0, 45.0)]
+  expect find(seen) fails :bad_streak(2)
 }
 
 test "a streak with no pixels is refused" {

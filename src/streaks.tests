@@ -130,6 +130,15 @@ test "without main_island_only, a star and an afterpulse are part of the streak"
   expect streak.strays() == (0, 0.0, 0)
 }
 
+test "in an image that wasn't cleaned, any charge above zero is light" {
+  image = paint(6, shower + [(cell(0, 3), F32(0.5)), (cell(6, 0), F32(-3))])
+  all = measure(hexagon(6), image)[0] else panic("the image is dark")
+  expect all.pixel_count == 4 and all.charge == 80.5 and not all.is_cut_off
+
+  main = measure(hexagon(6), image, main_island)[0] else panic("the image is dark")
+  expect main.pixel_count == 3 and main.charge == 80.0 and main.strays() == (1, 0.5, 1)
+}
+
 test "a tie goes to the greater charge, and then to the island that's listed first" {
   ends = [(cell(-2, 3), F32(20)), (cell(0, 3), F32(20))]
   brighter = main_streak(shower + ends + [(cell(-1, 3), F32(41))])
