@@ -7,7 +7,7 @@ import ./src/camera { Camera, is_edge_pixel }
 import ./src/cleaning { Thresholds, clean, has_good_times, make_sense, should_survive }
 import ./src/direction {
   Correction, Finding, Selection, are_acceptable, can_intersect, find_direction, is_sensible,
-  only_whole_streaks_count, turn_between,
+  turn_between, untrusted_streak_has_no_part,
 }
 import ./src/islands { has_tail, is_main, reaches_edge }
 import ./src/streaks { MeasureOptions, Streak, could_be_measured, measure }
@@ -129,16 +129,7 @@ pub fn reconstruct(
         streak_of(exposure, thresholds) returns seen and could_be_measured(seen)
       })
 
-  // A direction always takes two images whose streaks stay clear of the edge.
-  claim if succeeds and result is :direction(_) {
-    any i in 0..event.size {
-      any j in 0..i {
-        is_whole(event[i], thresholds) and is_whole(event[j], thresholds)
-      }
-    }
-  }
-
-  // Nothing else holds a direction back, so no whole image is taken for a cut-off one.
+  // A direction takes two whole images with good axes, and nothing else holds one back.
   claim if succeeds {
     (result is :direction(_)) == any i in 0..event.size {
       any j in 0..i {
@@ -195,7 +186,7 @@ pub proof fn cut_off_image_has_no_part(
 
   if reconstruct(a, thresholds, selection, corrections) returns _
       and reconstruct(b, thresholds, selection, corrections) returns _ {
-    only_whole_streaks_count(
+    untrusted_streak_has_no_part(
       a.map(exposure => streak_of(exposure, thresholds)),
       b.map(exposure => streak_of(exposure, thresholds)),
       selection,

@@ -4,7 +4,7 @@
 import ./ellipse { Ellipse }
 import ./streaks { Streak, could_be_measured }
 
-part correction_laws, direction_lemmas
+part direction_laws, direction_lemmas
 
 // Says which axes can be trusted. Each setting has to be above 0.
 pub data Selection {
@@ -106,8 +106,6 @@ export fn find_direction(
     found.streak_count <= streaks.count(seen => seen is some(streak) and is_elongated(streak))
   }
 
-  // A selection can narrow the rule about parallel axes only this far.
-  claim if succeeds { selection.min_angle >= 0.001 }
   claim if succeeds {
     (result is :direction(_)) == has_usable_pair(streaks, selection, corrections)
   }
@@ -130,61 +128,6 @@ export fn find_direction(
   }
 
   intersect(trusted_axes(streaks, selection, corrections), selection.min_angle)
-}
-
-// An event has the very same finding if a telescope whose streak is cut off had seen nothing. The
-// one exception is a streak that no camera could have measured, which refuses its event.
-pub proof fn cut_off_streak_has_no_part(
-  seen: [Streak?],
-  without: [Streak?],
-  selection: Selection,
-  corrections: [Correction],
-) {
-  require without.size == seen.size
-  require every at in 0..seen.size {
-    identical(without[at], seen[at])
-      or (without[at] is none and seen[at] is some(streak) and streak.is_cut_off)
-  }
-
-  claim if find_direction(seen, selection, corrections) returns finding {
-    identical(find_direction(without, selection, corrections), finding)
-  }
-
-  claim if every streak in seen { could_be_measured(streak) } {
-    if find_direction(without, selection, corrections) returns finding {
-      identical(find_direction(seen, selection, corrections), finding)
-    }
-  }
-
-  prove identical(
-    axes_by_telescope(seen, selection, corrections),
-    axes_by_telescope(without, selection, corrections),
-  )
-}
-
-// The same goes for a streak whose rival is too large.
-pub proof fn doubtful_streak_has_no_part(
-  seen: [Streak?],
-  without: [Streak?],
-  selection: Selection,
-  corrections: [Correction],
-) {
-  require without.size == seen.size
-  require every at in 0..seen.size {
-    identical(without[at], seen[at])
-      or (without[at] is none
-        and seen[at] is some(streak)
-        and not has_small_rival(streak, selection))
-  }
-
-  claim if find_direction(seen, selection, corrections) returns finding {
-    identical(find_direction(without, selection, corrections), finding)
-  }
-
-  prove identical(
-    axes_by_telescope(seen, selection, corrections),
-    axes_by_telescope(without, selection, corrections),
-  )
 }
 
 pub spec fn is_sensible(selection: Selection) -> Bool {

@@ -52,23 +52,6 @@ proof fn axes_pair_as_their_streaks_do(
   }
 }
 
-pub proof fn only_whole_streaks_count(
-  a: [Streak?],
-  b: [Streak?],
-  selection: Selection,
-  corrections: [Correction],
-) {
-  require a.size == b.size
-  require every at in 0..a.size {
-    identical(a[at], b[at]) or ((a[at]?.is_cut_off else true) and (b[at]?.is_cut_off else true))
-  }
-
-  claim identical(
-    axes_by_telescope(a, selection, corrections),
-    axes_by_telescope(b, selection, corrections),
-  )
-}
-
 proof fn closing_gaps_gives_the_given_axes(all: [Axis?], streaks: [Streak?], selection: Selection) {
   require all.size == streaks.size
   require every at in 0..all.size { identical(all[at], weighted_axis(streaks[at], selection)) }

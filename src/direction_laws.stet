@@ -1,6 +1,44 @@
-// What corrections can change about a finding, and what they can't.
+// Laws that compare two findings. They say what a streak that isn't trusted, or a correction, can't
+// change.
 
 part of direction
+
+// A streak that isn't trusted can be swapped for nothing, or for any other that isn't, and the
+// other way around. The event has the very same finding, unless no camera could have measured a
+// streak that was swapped in.
+pub proof fn untrusted_streak_has_no_part(
+  given: [Streak?],
+  swapped: [Streak?],
+  selection: Selection,
+  corrections: [Correction],
+) {
+  require swapped.size == given.size
+  require every at in 0..given.size {
+    identical(swapped[at], given[at])
+      or not (saw_trusted_streak(given[at], selection)
+        or saw_trusted_streak(swapped[at], selection))
+  }
+
+  claim identical(
+    axes_by_telescope(swapped, selection, corrections),
+    axes_by_telescope(given, selection, corrections),
+  )
+
+  claim if every seen in swapped { could_be_measured(seen) } {
+    if find_direction(given, selection, corrections) returns finding {
+      find_direction(swapped, selection, corrections) returns other and identical(other, finding)
+    }
+  }
+}
+
+spec fn saw_trusted_streak(seen: Streak?, selection: Selection) -> Bool {
+  // So the law above covers these two kinds, whatever else a selection comes to ask.
+  claim if seen is some(streak) and (streak.is_cut_off or not has_small_rival(streak, selection)) {
+    not result
+  }
+
+  seen is some(streak) and is_trusted(streak, selection)
+}
 
 // With an empty list, the axes and their pairs are just those of the streaks as they were given.
 pub proof fn empty_list_corrects_nothing(streaks: [Streak?], selection: Selection) {
@@ -45,7 +83,7 @@ pub proof fn correction_moves_only_its_own_streak(
 
   spec with_a = axes_by_telescope(streaks, selection, a)
   spec with_b = axes_by_telescope(streaks, selection, b)
-  spec is_used = streaks[telescope] is some(streak) and is_trusted(streak, selection)
+  spec is_used = saw_trusted_streak(streaks[telescope], selection)
 
   claim every other in 0..streaks.size {
     other == telescope or identical(with_a[other], with_b[other])
