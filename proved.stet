@@ -4,13 +4,13 @@
 import ./showers
 import ./src/batch { image_of, is_readable }
 import ./src/camera { Camera, is_edge_pixel }
-import ./src/cleaning { Thresholds, clean, has_good_times, make_sense, should_survive }
+import ./src/cleaning { Thresholds, clean, has_good_times, are_valid_thresholds, should_survive }
 import ./src/direction {
-  Correction, Finding, Selection, are_acceptable, can_intersect, find_direction, is_sensible,
-  turn_between, untrusted_streak_has_no_part,
+  Correction, Finding, Selection, are_valid_corrections, is_usable_streak_pair, find_direction,
+  is_valid_selection, turn_between, untrusted_streak_has_no_part,
 }
 import ./src/islands { has_tail, is_main, reaches_edge }
-import ./src/streaks { MeasureOptions, Streak, could_be_measured, measure }
+import ./src/streaks { MeasureOptions, Streak, is_valid_streak, measure }
 
 // One telescope's raw batch, which of its images belongs to the event, and how that's measured.
 pub data Exposure {
@@ -72,7 +72,7 @@ spec fn is_clear_of_edge(exposure: Exposure, thresholds: Thresholds) -> Bool {
 spec fn have_good_axes(a: Streak?, b: Streak?, selection: Selection, turn: F64) -> Bool {
   a is some(first)
     and b is some(second)
-    and can_intersect(
+    and is_usable_streak_pair(
       Streak { ..first, is_cut_off: false },
       Streak { ..second, is_cut_off: false },
       selection,
@@ -83,7 +83,7 @@ spec fn have_good_axes(a: Streak?, b: Streak?, selection: Selection, turn: F64) 
 pub fn streak_of(exposure: Exposure, thresholds: Thresholds) -> Streak? {
   // `measure` accepts whatever `clean` has accepted.
   claim succeeds
-    == (make_sense(thresholds)
+    == (are_valid_thresholds(thresholds)
       and exposure.times.size == exposure.charges.size
       and is_readable(exposure.charges, exposure.camera)
       and has_good_times(exposure.camera, thresholds.dim, exposure.charges, exposure.times))
@@ -123,10 +123,10 @@ pub fn reconstruct(
   corrections: [Correction] = [],
 ) -> Finding {
   claim succeeds
-    == (is_sensible(selection)
-      and are_acceptable(corrections, event.size)
+    == (is_valid_selection(selection)
+      and are_valid_corrections(corrections, event.size)
       and every exposure in event {
-        streak_of(exposure, thresholds) returns seen and could_be_measured(seen)
+        streak_of(exposure, thresholds) returns seen and is_valid_streak(seen)
       })
 
   // A direction takes two whole images with good axes, and nothing else holds one back.
@@ -149,7 +149,7 @@ pub fn reconstruct(
 
   prove every i in 0..event.size {
     every j in 0..i {
-      can_intersect(seen[i], seen[j], selection, turn_between(corrections, i, j))
+      is_usable_streak_pair(seen[i], seen[j], selection, turn_between(corrections, i, j))
         == (is_whole(event[i], thresholds)
           and is_whole(event[j], thresholds)
           and have_good_axes(

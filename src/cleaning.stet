@@ -32,8 +32,9 @@ const max_time: F32 = 1_000_000.0
 // ends.
 export fn clean(camera: Camera, thresholds: Thresholds, edit charges: [F32], times: [F32])
     fails BadBatch {
-  spec is_good_batch =
-    make_sense(thresholds) and times.size == charges.size and is_readable(old charges, camera)
+  spec is_good_batch = are_valid_thresholds(thresholds)
+    and times.size == charges.size
+    and is_readable(old charges, camera)
 
   claim succeeds == (is_good_batch and has_good_times(camera, thresholds.dim, old charges, times))
   claim if lacks_a_setting(thresholds) { fails :bad_thresholds }
@@ -70,7 +71,7 @@ export fn clean(camera: Camera, thresholds: Thresholds, edit charges: [F32], tim
   }
 }
 
-pub spec fn make_sense(thresholds: Thresholds) -> Bool {
+pub spec fn are_valid_thresholds(thresholds: Thresholds) -> Bool {
   Thresholds { bright, dim, max_delay } = thresholds
   0.0 < dim <= bright < F32.infinity() and 0.0 < max_delay < F32.infinity()
 }

@@ -2,7 +2,7 @@
 // so it's where their axes cross.
 
 import ./ellipse { Ellipse }
-import ./streaks { Streak, could_be_measured }
+import ./streaks { Streak, is_valid_streak }
 
 part direction_laws, direction_lemmas
 
@@ -82,11 +82,12 @@ export fn find_direction(
   selection: Selection,
   corrections: [Correction] = [],
 ) -> Finding fails BadEvent {
-  spec is_good_event = is_sensible(selection) and every seen in streaks { could_be_measured(seen) }
+  spec is_good_event = is_valid_selection(selection)
+    and every seen in streaks { is_valid_streak(seen) }
 
-  claim succeeds == (is_good_event and are_acceptable(corrections, streaks.size))
+  claim succeeds == (is_good_event and are_valid_corrections(corrections, streaks.size))
   claim if lacks_a_setting(selection) { fails :bad_selection }
-  claim if fails :bad_streak(at) { not could_be_measured(streaks[at]) }
+  claim if fails :bad_streak(at) { not is_valid_streak(streaks[at]) }
 
   // The corrections are only blamed if the selection and the streaks are good.
   claim (fails :wrong_correction_count)
@@ -97,8 +98,8 @@ export fn find_direction(
 
   claim if fails :bad_correction(at) {
     is_good_event
-      and not is_in_range(corrections[at])
-      and every earlier in 0..at { is_in_range(corrections[earlier]) }
+      and not is_valid_correction(corrections[at])
+      and every earlier in 0..at { is_valid_correction(corrections[earlier]) }
   }
 
   // Whatever the selection, round light has no axis.
@@ -107,15 +108,15 @@ export fn find_direction(
   }
 
   claim if succeeds {
-    (result is :direction(_)) == has_usable_pair(streaks, selection, corrections)
+    (result is :direction(_)) == has_usable_streak_pair(streaks, selection, corrections)
   }
 
   claim if succeeds {
-    is_finding_of(result, weighted_axes(streaks, selection, corrections), selection.min_angle)
+    is_finding_of(result, corrected_axes(streaks, selection, corrections), selection.min_angle)
   }
 
   if not selection.is_valid() { fail :bad_selection }
-  if streaks.find_where(seen => seen is some(streak) and not is_plausible(streak)) is some(at) {
+  if streaks.find_where(seen => seen is some(streak) and not streak.is_valid()) is some(at) {
     fail :bad_streak(at)
   }
 
@@ -127,10 +128,10 @@ export fn find_direction(
     fail :bad_correction(at)
   }
 
-  intersect(trusted_axes(streaks, selection, corrections), selection.min_angle)
+  intersect(find_corrected_axes(streaks, selection, corrections), selection.min_angle)
 }
 
-pub spec fn is_sensible(selection: Selection) -> Bool {
+pub spec fn is_valid_selection(selection: Selection) -> Bool {
   Selection { min_pixels, max_roundness, min_angle, max_rival } = selection
   2 <= min_pixels
     and 0.0 < max_roundness <= 1.0
@@ -145,12 +146,12 @@ spec fn lacks_a_setting(selection: Selection) -> Bool {
   min_pixels == 0 or max_roundness == 0.0 or min_angle == 0.0 or max_rival == 0.0
 }
 
-pub spec fn are_acceptable(corrections: [Correction], telescope_count: Int) -> Bool {
+pub spec fn are_valid_corrections(corrections: [Correction], telescope_count: Int) -> Bool {
   (corrections.size == 0 or corrections.size == telescope_count)
-    and every correction in corrections { is_in_range(correction) }
+    and every correction in corrections { is_valid_correction(correction) }
 }
 
-spec fn is_in_range(correction: Correction) -> Bool {
+spec fn is_valid_correction(correction: Correction) -> Bool {
   Correction { x, y, turn } = correction
   -1.0 <= x <= 1.0 and -1.0 <= y <= 1.0 and -5.0 <= turn <= 5.0
 }
@@ -163,14 +164,14 @@ pub spec fn correction_of(corrections: [Correction], telescope: Int) -> Correcti
   corrections.get(telescope) else Correction { x: 0.0, y: 0.0, turn: 0.0 }
 }
 
-spec fn has_usable_pair(
+spec fn has_usable_streak_pair(
   streaks: [Streak?],
   selection: Selection,
   corrections: [Correction],
 ) -> Bool {
   any i in 0..streaks.size {
     any j in 0..i {
-      can_intersect(streaks[i], streaks[j], selection, turn_between(corrections, i, j))
+      is_usable_streak_pair(streaks[i], streaks[j], selection, turn_between(corrections, i, j))
     }
   }
 }
@@ -181,12 +182,12 @@ pub spec fn turn_between(corrections: [Correction], i: Int, j: Int) -> F64 {
 }
 
 // Both streaks are whole and can be trusted, and their axes are apart before and after the turn.
-pub spec fn can_intersect(a: Streak?, b: Streak?, selection: Selection, turn: F64) -> Bool {
+pub spec fn is_usable_streak_pair(a: Streak?, b: Streak?, selection: Selection, turn: F64) -> Bool {
   a is some(first)
     and b is some(second)
     and is_trusted(first, selection)
     and is_trusted(second, selection)
-    and stay_apart(first.ellipse.angle - second.ellipse.angle, turn, selection.min_angle)
+    and stays_wide(first.ellipse.angle - second.ellipse.angle, turn, selection.min_angle)
 }
 
 spec fn is_trusted(streak: Streak, selection: Selection) -> Bool {
@@ -205,9 +206,9 @@ spec fn is_elongated(streak: Streak) -> Bool {
   streak.ellipse.width < 0.999 * streak.ellipse.length
 }
 
-spec fn has_pair_apart(axes: [Axis], min_angle: F64) -> Bool {
+spec fn has_usable_axis_pair(axes: [Axis], min_angle: F64) -> Bool {
   any i in 0..axes.size {
-    any j in 0..i { is_usable_pair(axes[i], axes[j], min_angle) }
+    any j in 0..i { is_usable_axis_pair(axes[i], axes[j], min_angle) }
   }
 }
 
@@ -217,21 +218,21 @@ spec fn has_sound_angles(axis: Axis) -> Bool {
     and axis.angle == axis.given_angle + axis.turn
 }
 
-spec fn is_usable_pair(a: Axis, b: Axis, min_angle: F64) -> Bool {
-  stay_apart(a.given_angle - b.given_angle, a.turn - b.turn, min_angle)
+spec fn is_usable_axis_pair(a: Axis, b: Axis, min_angle: F64) -> Bool {
+  stays_wide(a.given_angle - b.given_angle, a.turn - b.turn, min_angle)
 }
 
-spec fn stay_apart(difference: F64, turn: F64, min_angle: F64) -> Bool {
-  are_apart(difference, min_angle) and are_apart(difference + turn, min_angle)
+spec fn stays_wide(difference: F64, turn: F64, min_angle: F64) -> Bool {
+  is_wide_angle(difference, min_angle) and is_wide_angle(difference + turn, min_angle)
 }
 
 // Two axes whose angles have this difference are apart, whichever way each one runs.
-spec fn are_apart(difference: F64, min_angle: F64) -> Bool {
+spec fn is_wide_angle(difference: F64, min_angle: F64) -> Bool {
   difference.abs() >= min_angle and (180.0 - difference.abs()).abs() >= min_angle
 }
 
 // Returns the corrected axis of each streak that's trusted.
-spec fn weighted_axes(
+spec fn corrected_axes(
   streaks: [Streak?],
   selection: Selection,
   corrections: [Correction],
@@ -249,7 +250,7 @@ spec fn axes_by_telescope(
 }
 
 spec fn corrected_axis(seen: Streak?, selection: Selection, correction: Correction) -> Axis? {
-  given = weighted_axis(seen, selection) else return none
+  given = given_axis(seen, selection) else return none
   if is_zero(correction) { return given }
 
   radians = correction.turn.to_radians()
@@ -263,7 +264,7 @@ spec fn corrected_axis(seen: Streak?, selection: Selection, correction: Correcti
 }
 
 // An axis counts by its streak's whole charge.
-spec fn weighted_axis(seen: Streak?, selection: Selection) -> Axis? {
+spec fn given_axis(seen: Streak?, selection: Selection) -> Axis? {
   streak = seen else return none
   if not is_trusted(streak, selection) { return none }
 
@@ -295,7 +296,7 @@ spec fn sum_crossings(axes: [Axis], min_angle: F64, i: Int, j: Int) -> Sums {
   if j <= 0 { return sum_crossings(axes, min_angle, i - 1, i - 1) }
 
   sums = sum_crossings(axes, min_angle, i, j - 1)
-  if j <= i < axes.size and is_usable_pair(axes[i], axes[j - 1], min_angle) {
+  if j <= i < axes.size and is_usable_axis_pair(axes[i], axes[j - 1], min_angle) {
     with_crossing(sums, axes[i], axes[j - 1])
   } else {
     sums
@@ -324,29 +325,19 @@ fn Selection.is_valid(self) -> Bool {
 
 fn Correction.is_valid(self) -> Bool { @x.abs() <= 1.0 and @y.abs() <= 1.0 and @turn.abs() <= 5.0 }
 
-// These ranges hold whatever `measure` can return, and keep the sums in `intersect` finite.
-fn is_plausible(streak: Streak) -> Bool {
-  Ellipse { x, y, length, width, angle } = streak.ellipse
-  x.abs() <= 180.0
-    and y.abs() <= 180.0
-    and 0.0 <= width <= length <= 180.0
-    and angle.abs() <= 90.0
-    and 1e-50 <= streak.charge <= 1e60
-    and streak.pixel_count >= 1
-    and streak.stray_islands >= 0
-    and 0.0 <= streak.stray_charge <= 1e60
-    and 0 <= streak.rival_pixels <= streak.pixel_count
-}
-
 // A line through (x, y), and how much it counts. Its angle is its streak's `given_angle` plus
 // `turn`.
 data Axis { x: F64, y: F64, angle: F64, weight: F64, given_angle: F64, turn: F64 = 0.0 }
 
-fn trusted_axes(streaks: [Streak?], selection: Selection, corrections: [Correction]) -> List<Axis> {
+fn find_corrected_axes(
+  streaks: [Streak?],
+  selection: Selection,
+  corrections: [Correction],
+) -> List<Axis> {
   require corrections.is_empty() or corrections.size == streaks.size
-  claim identical(result, weighted_axes(streaks, selection, corrections))
-  claim has_pair_apart(result, selection.min_angle)
-    == has_usable_pair(streaks, selection, corrections)
+  claim identical(result, corrected_axes(streaks, selection, corrections))
+  claim has_usable_axis_pair(result, selection.min_angle)
+    == has_usable_streak_pair(streaks, selection, corrections)
 
   spec all = axes_by_telescope(streaks, selection, corrections)
 
@@ -354,7 +345,7 @@ fn trusted_axes(streaks: [Streak?], selection: Selection, corrections: [Correcti
   for at, seen in streaks {
     invariant identical(axes, all[..at].filter_map(axis => axis))
 
-    axis = selection.axis_of(seen) else continue
+    axis = find_given_axis(seen, selection) else continue
     axes.push(if corrections.is_empty() { axis } else { corrections[at].apply(axis) })
   }
 
@@ -362,19 +353,24 @@ fn trusted_axes(streaks: [Streak?], selection: Selection, corrections: [Correcti
   axes
 }
 
-fn Selection.axis_of(self, seen: Streak?) -> Axis? {
-  claim identical(result, weighted_axis(seen, self))
+fn find_given_axis(seen: Streak?, selection: Selection) -> Axis? {
+  claim identical(result, given_axis(seen, selection))
 
   streak = try seen
-  Ellipse { x, y, length, width, angle } = streak.ellipse
-  if streak.is_cut_off or streak.pixel_count < @min_pixels { return none }
-  if not (width < @max_roundness * length and width < roundest * length) { return none }
-
-  // This divides so that a rival right at the limit passes: 0.7 * 90 rounds to just under 63.
-  if not F64(streak.rival_pixels) / F64(streak.pixel_count) <= @max_rival { return none }
+  if not selection.trusts(streak) { return none }
 
   // A bright, narrow streak shows its axis best.
+  Ellipse { x, y, length, width, angle } = streak.ellipse
   Axis { x, y, angle, weight: streak.charge * (1.0 - width / length), given_angle: angle }
+}
+
+fn Selection.trusts(self, streak: Streak) -> Bool {
+  Ellipse { length, width, .. } = streak.ellipse
+  if streak.is_cut_off or streak.pixel_count < @min_pixels { return false }
+  if not (width < @max_roundness * length and width < roundest * length) { return false }
+
+  // This divides so that a rival right at the limit passes: 0.7 * 90 rounds to just under 63.
+  F64(streak.rival_pixels) / F64(streak.pixel_count) <= @max_rival
 }
 
 fn Correction.apply(self, axis: Axis) -> Axis {
@@ -394,14 +390,14 @@ fn Correction.apply(self, axis: Axis) -> Axis {
 // Averages the crossing points of all the pairs that aren't nearly parallel.
 fn intersect(axes: [Axis], min_angle: F64) -> Finding {
   proved require min_angle >= 0.001, every axis in axes { has_sound_angles(axis) }
-  claim (result is :direction(_)) == has_pair_apart(axes, min_angle)
+  claim (result is :direction(_)) == has_usable_axis_pair(axes, min_angle)
   claim is_finding_of(result, axes, min_angle)
 
   // A nearly parallel pair isn't averaged in, even if other pairs give a direction.
-  claim before crossing(a, b) { is_usable_pair(a, b, min_angle) }
+  claim before crossing(a, b) { is_usable_axis_pair(a, b, min_angle) }
 
   // So the very lines that are crossed are apart, to within rounding, however they were turned.
-  claim before crossing(a, b) { are_apart(a.angle - b.angle, min_angle - 1e-12) }
+  claim before crossing(a, b) { is_wide_angle(a.angle - b.angle, min_angle - 1e-12) }
 
   if axes.size < 2 { return :too_few_streaks }
 
@@ -411,18 +407,19 @@ fn intersect(axes: [Axis], min_angle: F64) -> Finding {
 
     // Without the invariants about `has_crossing`, the proof needs a long search.
     invariant has_crossing or every i in 0..at {
-      every j in 0..i { not is_usable_pair(axes[i], axes[j], min_angle) }
+      every j in 0..i { not is_usable_axis_pair(axes[i], axes[j], min_angle) }
     }
 
     for other, b in axes[..at] {
       invariant identical(Sums { x, y, weight }, sum_crossings(axes, min_angle, at, other))
       invariant has_crossing or every i in 0..at {
-        every j in 0..i { not is_usable_pair(axes[i], axes[j], min_angle) }
+        every j in 0..i { not is_usable_axis_pair(axes[i], axes[j], min_angle) }
       }
 
-      invariant has_crossing or every j in 0..other { not is_usable_pair(a, axes[j], min_angle) }
+      invariant has_crossing
+        or every j in 0..other { not is_usable_axis_pair(a, axes[j], min_angle) }
 
-      if not can_cross(a, b, min_angle) { continue }
+      if not a.is_usable_with(b, min_angle) { continue }
 
       point = crossing(a, b)
       x += point.weight * point.x
@@ -437,16 +434,16 @@ fn intersect(axes: [Axis], min_angle: F64) -> Finding {
 }
 
 // Corrections never add a pair, and only take one away if they make it nearly parallel.
-fn can_cross(a: Axis, b: Axis, min_angle: F64) -> Bool {
-  given = a.given_angle - b.given_angle
+fn Axis.is_usable_with(self, other: Axis, min_angle: F64) -> Bool {
+  given = @given_angle - other.given_angle
 
-  // With `a.angle - b.angle`, equal turns could round a pair that's at the limit to just under it.
-  corrected = given + (a.turn - b.turn)
-  is_wide_angle(given, min_angle) and is_wide_angle(corrected, min_angle)
+  // With `@angle - other.angle`, equal turns could round a pair at the limit to just under it.
+  corrected = given + (@turn - other.turn)
+  is_wide(given, min_angle) and is_wide(corrected, min_angle)
 }
 
 // Axes that have been turned can differ by more than 180 degrees.
-fn is_wide_angle(difference: F64, min_angle: F64) -> Bool {
+fn is_wide(difference: F64, min_angle: F64) -> Bool {
   difference.abs() >= min_angle and (180.0 - difference.abs()).abs() >= min_angle
 }
 

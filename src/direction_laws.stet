@@ -24,7 +24,7 @@ pub proof fn untrusted_streak_has_no_part(
     axes_by_telescope(given, selection, corrections),
   )
 
-  claim if every seen in swapped { could_be_measured(seen) } {
+  claim if every seen in swapped { is_valid_streak(seen) } {
     if find_direction(given, selection, corrections) returns finding {
       find_direction(swapped, selection, corrections) returns other and identical(other, finding)
     }
@@ -42,12 +42,13 @@ spec fn saw_trusted_streak(seen: Streak?, selection: Selection) -> Bool {
 
 // With an empty list, the axes and their pairs are just those of the streaks as they were given.
 pub proof fn empty_list_corrects_nothing(streaks: [Streak?], selection: Selection) {
-  spec axes = weighted_axes(streaks, selection, [])
+  spec axes = corrected_axes(streaks, selection, [])
 
-  claim identical(axes, streaks.filter_map(seen => weighted_axis(seen, selection)))
+  claim identical(axes, streaks.filter_map(seen => given_axis(seen, selection)))
   claim every a in axes {
     every b in axes {
-      is_usable_pair(a, b, selection.min_angle) == are_apart(a.angle - b.angle, selection.min_angle)
+      is_usable_axis_pair(a, b, selection.min_angle)
+        == is_wide_angle(a.angle - b.angle, selection.min_angle)
     }
   }
 
@@ -97,9 +98,12 @@ pub proof fn correction_moves_only_its_own_streak(
 }
 
 pub proof fn turns_never_add_a_pair(a: Streak?, b: Streak?, selection: Selection, turn: F64) {
-  claim if can_intersect(a, b, selection, turn) { can_intersect(a, b, selection, 0.0) }
+  claim if is_usable_streak_pair(a, b, selection, turn) {
+    is_usable_streak_pair(a, b, selection, 0.0)
+  }
+
   claim if turn == 0.0 {
-    can_intersect(a, b, selection, turn) == can_intersect(a, b, selection, 0.0)
+    is_usable_streak_pair(a, b, selection, turn) == is_usable_streak_pair(a, b, selection, 0.0)
   }
 }
 

@@ -3,11 +3,11 @@
 part of direction
 
 spec fn have_usable_axes(a: Axis?, b: Axis?, min_angle: F64) -> Bool {
-  a is some(first) and b is some(second) and is_usable_pair(first, second, min_angle)
+  a is some(first) and b is some(second) and is_usable_axis_pair(first, second, min_angle)
 }
 
 proof fn closing_gaps_keeps_pairs(all: [Axis?], min_angle: F64) {
-  claim has_pair_apart(all.filter_map(axis => axis), min_angle) == any i in 0..all.size {
+  claim has_usable_axis_pair(all.filter_map(axis => axis), min_angle) == any i in 0..all.size {
     any j in 0..i { have_usable_axes(all[i], all[j], min_angle) }
   }
 }
@@ -23,7 +23,7 @@ proof fn only_turns_change_a_pair(
     corrected_axis(a, selection, for_a),
     corrected_axis(b, selection, for_b),
     selection.min_angle,
-  ) == can_intersect(a, b, selection, for_a.turn - for_b.turn)
+  ) == is_usable_streak_pair(a, b, selection, for_a.turn - for_b.turn)
 }
 
 proof fn axes_pair_as_their_streaks_do(
@@ -31,15 +31,15 @@ proof fn axes_pair_as_their_streaks_do(
   selection: Selection,
   corrections: [Correction],
 ) {
-  claim has_pair_apart(weighted_axes(streaks, selection, corrections), selection.min_angle)
-    == has_usable_pair(streaks, selection, corrections)
+  claim has_usable_axis_pair(corrected_axes(streaks, selection, corrections), selection.min_angle)
+    == has_usable_streak_pair(streaks, selection, corrections)
 
   all = axes_by_telescope(streaks, selection, corrections)
   closing_gaps_keeps_pairs(all, selection.min_angle)
   prove every i in 0..all.size {
     every j in 0..i {
       have_usable_axes(all[i], all[j], selection.min_angle)
-        == can_intersect(streaks[i], streaks[j], selection, turn_between(corrections, i, j))
+        == is_usable_streak_pair(streaks[i], streaks[j], selection, turn_between(corrections, i, j))
     }
   } by {
     only_turns_change_a_pair(
@@ -54,10 +54,10 @@ proof fn axes_pair_as_their_streaks_do(
 
 proof fn closing_gaps_gives_the_given_axes(all: [Axis?], streaks: [Streak?], selection: Selection) {
   require all.size == streaks.size
-  require every at in 0..all.size { identical(all[at], weighted_axis(streaks[at], selection)) }
+  require every at in 0..all.size { identical(all[at], given_axis(streaks[at], selection)) }
   claim identical(
     all.filter_map(axis => axis),
-    streaks.filter_map(seen => weighted_axis(seen, selection)),
+    streaks.filter_map(seen => given_axis(seen, selection)),
   )
 
   if all.size > 0 {
@@ -84,9 +84,9 @@ proof fn same_turns_keep_the_pairs(
   selection: Selection,
   corrections: [Correction],
 ) {
-  spec had_pair = has_usable_pair(streaks, selection, [])
-  spec has_pair = has_usable_pair(streaks, selection, corrections)
-  spec turn_alike = are_acceptable(corrections, streaks.size)
+  spec had_pair = has_usable_streak_pair(streaks, selection, [])
+  spec has_pair = has_usable_streak_pair(streaks, selection, corrections)
+  spec turn_alike = are_valid_corrections(corrections, streaks.size)
     and every correction in corrections { correction.turn == corrections[0].turn }
 
   claim if has_pair { had_pair }
@@ -98,8 +98,9 @@ proof fn same_turns_keep_the_pairs(
 
   prove every i in 0..streaks.size {
     every j in 0..i {
-      before = can_intersect(streaks[i], streaks[j], selection, turn_between([], i, j))
-      after = can_intersect(streaks[i], streaks[j], selection, turn_between(corrections, i, j))
+      before = is_usable_streak_pair(streaks[i], streaks[j], selection, turn_between([], i, j))
+      after =
+        is_usable_streak_pair(streaks[i], streaks[j], selection, turn_between(corrections, i, j))
       before == after or (before and not turn_alike)
     }
   } by {

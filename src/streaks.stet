@@ -27,8 +27,22 @@ pub data Streak {
   rival_pixels: Int = 0,
 }
 
+// These ranges hold whatever `measure` can return, and keep the sums that give a direction finite.
+pub fn Streak.is_valid(self) -> Bool {
+  Ellipse { x, y, length, width, angle } = @ellipse
+  x.abs() <= 180.0
+    and y.abs() <= 180.0
+    and 0.0 <= width <= length <= 180.0
+    and angle.abs() <= 90.0
+    and 1e-50 <= @charge <= 1e60
+    and @pixel_count >= 1
+    and @stray_islands >= 0
+    and 0.0 <= @stray_charge <= 1e60
+    and 0 <= @rival_pixels <= @pixel_count
+}
+
 // What a telescope saw is nothing, or a streak whose numbers are in the ranges that a camera gives.
-pub spec fn could_be_measured(seen: Streak?) -> Bool {
+pub spec fn is_valid_streak(seen: Streak?) -> Bool {
   streak = seen else return true
 
   // These patterns name every field, so that a new one can't be overlooked.
