@@ -1,8 +1,8 @@
 // The laws only cover calls that return, so this shows that real events do.
 
 import ./src/cleaning { default_thresholds }
-import ./src/direction { default_selection }
 import ./src/honeycomb { Cell, cell, hexagon, paint, spacing }
+import ./src/selection { default_selection }
 
 // Returns an exposure whose second image has these charges. Its first is cut off.
 fn expose(lit: [(Cell, F32)]) -> Exposure {

@@ -1,7 +1,8 @@
 // Made-up streaks for tests, and a check of the direction that they give.
 
-import ./direction { Finding }
+import ./direction { Finding, find_direction }
 import ./ellipse { Ellipse }
+import ./selection { default_selection }
 import ./streaks { Streak }
 
 // Returns a streak that the default selection trusts.
@@ -17,6 +18,24 @@ pub fn centered(x: F64, y: F64, angle: F64) -> Streak {
 // These two cross at (0, 0).
 pub const level_streak = centered(-1.0, 0.0, 0.0)
 pub const upright_streak = centered(0.0, 1.0, 90.0)
+
+// Returns a streak whose axis runs through (x, y), and whose center is one degree from there.
+pub fn through(x: F64, y: F64, angle: F64, charge: F64 = 100.0) -> Streak {
+  Streak {
+    ellipse: Ellipse {
+      x: x + angle.to_radians().cos(),
+      y: y + angle.to_radians().sin(),
+      length: 0.2,
+      width: 0.05,
+      angle,
+    },
+    charge,
+    pixel_count: 10,
+    is_cut_off: false,
+  }
+}
+
+pub fn find(seen: [Streak?]) -> Finding { find_direction(seen, default_selection) }
 
 // The finding is a direction from this many streaks, and is (x, y) to this many decimal places.
 pub fn is_at(finding: Finding, x: F64, y: F64, streak_count: Int, places: Int = 9) -> Bool {
