@@ -3,9 +3,10 @@
 import random
 import ./src/camera { Camera, Pixel }
 import ./src/cleaning { Thresholds, clean, default_thresholds }
-import ./src/direction { Finding, find_direction }
+import ./src/direction { find_direction }
 import ./src/events { centered, is_at, level_streak, upright_streak }
 import ./src/honeycomb { Cell, cell, cells, hexagon, paint, spacing, steps }
+import ./src/intersection { Finding }
 import ./src/selection { Selection, default_selection }
 import ./src/streaks { MeasureOptions, Streak, measure }
 

@@ -1,7 +1,8 @@
 // Made-up streaks for tests, and a check of the direction that they give.
 
-import ./direction { Finding, find_direction }
+import ./direction { find_direction }
 import ./ellipse { Ellipse }
+import ./intersection { Finding }
 import ./selection { default_selection }
 import ./streaks { Streak }
 
