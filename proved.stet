@@ -5,10 +5,8 @@ import ./showers
 import ./src/batch { image_of, is_readable }
 import ./src/camera { Camera, is_edge_pixel }
 import ./src/cleaning { Thresholds, clean, has_good_times, are_valid_thresholds, should_survive }
-import ./src/direction {
-  Correction, are_valid_corrections, find_direction, is_usable_streak_pair, turn_between,
-  untrusted_streak_has_no_part,
-}
+import ./src/correction { Correction, are_valid_corrections, turn_between }
+import ./src/direction { find_direction, is_usable_streak_pair, untrusted_streak_has_no_part }
 import ./src/intersection { Finding }
 import ./src/islands { has_tail, is_main, reaches_edge }
 import ./src/selection { Selection, is_valid_selection }

@@ -1,6 +1,9 @@
 // Finds where a gamma ray came from. Each telescope sees a streak that points back to that place,
 // so it's where their axes cross.
 
+import ./correction {
+  Correction, are_valid_corrections, correction_of, is_valid_correction, is_zero, turn_between,
+}
 import ./ellipse { Ellipse }
 import ./intersection {
   Axis, Finding, has_usable_axis_pair, intersect, is_finding_of, is_usable_axis_pair, is_wide_angle,
@@ -13,18 +16,6 @@ import ./selection {
 import ./streaks { Streak, is_valid_streak }
 
 part direction_laws, direction_lemmas
-
-// Undoes the bending of one telescope. Its streak's center and axis are first turned about (0, 0),
-// and then the center is moved. All of these are in degrees.
-pub data Correction {
-  // How far the center is moved, each from -1 to 1.
-  x: F64,
-  y: F64,
-  // From -5 to 5, measured from +x toward +y.
-  turn: F64,
-}
-
-const no_correction = Correction { x: 0.0, y: 0.0, turn: 0.0 }
 
 // `bad_streak` holds the index of a streak that no camera could have measured, and `bad_correction`
 // that of the first correction that's out of range.
@@ -100,24 +91,6 @@ export fn find_direction(
   intersect(find_corrected_axes(streaks, selection, corrections), selection.min_angle)
 }
 
-pub spec fn are_valid_corrections(corrections: [Correction], telescope_count: Int) -> Bool {
-  (corrections.size == 0 or corrections.size == telescope_count)
-    and every correction in corrections { is_valid_correction(correction) }
-}
-
-spec fn is_valid_correction(correction: Correction) -> Bool {
-  Correction { x, y, turn } = correction
-  -1.0 <= x <= 1.0 and -1.0 <= y <= 1.0 and -5.0 <= turn <= 5.0
-}
-
-spec fn is_zero(correction: Correction) -> Bool {
-  correction.x == 0.0 and correction.y == 0.0 and correction.turn == 0.0
-}
-
-pub spec fn correction_of(corrections: [Correction], telescope: Int) -> Correction {
-  corrections.get(telescope) else Correction { x: 0.0, y: 0.0, turn: 0.0 }
-}
-
 spec fn has_usable_streak_pair(
   streaks: [Streak?],
   selection: Selection,
@@ -128,11 +101,6 @@ spec fn has_usable_streak_pair(
       is_usable_streak_pair(streaks[i], streaks[j], selection, turn_between(corrections, i, j))
     }
   }
-}
-
-// Returns how much further telescope `i` is turned than telescope `j`.
-pub spec fn turn_between(corrections: [Correction], i: Int, j: Int) -> F64 {
-  correction_of(corrections, i).turn - correction_of(corrections, j).turn
 }
 
 // Both streaks are whole and can be trusted, and their axes are apart before and after the turn.
@@ -185,8 +153,6 @@ spec fn given_axis(seen: Streak?, selection: Selection) -> Axis? {
   Axis { x, y, angle, weight: streak.charge * (1.0 - width / length), given_angle: angle }
 }
 
-fn Correction.is_valid(self) -> Bool { @x.abs() <= 1.0 and @y.abs() <= 1.0 and @turn.abs() <= 5.0 }
-
 fn find_corrected_axes(
   streaks: [Streak?],
   selection: Selection,
@@ -220,18 +186,4 @@ fn find_given_axis(seen: Streak?, selection: Selection) -> Axis? {
   // A bright, narrow streak shows its axis best.
   Ellipse { x, y, length, width, angle } = streak.ellipse
   Axis { x, y, angle, weight: streak.charge * (1.0 - width / length), given_angle: angle }
-}
-
-fn Correction.apply(self, axis: Axis) -> Axis {
-  // Even adding zero can change a float's bits.
-  if self == no_correction { return axis }
-
-  (cos, sin) = (@turn.to_radians().cos(), @turn.to_radians().sin())
-  Axis {
-    ..axis,
-    x: axis.x * cos - axis.y * sin + @x,
-    y: axis.x * sin + axis.y * cos + @y,
-    angle: axis.angle + @turn,
-    turn: @turn,
-  }
 }

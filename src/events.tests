@@ -1,5 +1,6 @@
 // Made-up streaks for tests, and a check of the direction that they give.
 
+import ./correction { Correction }
 import ./direction { find_direction }
 import ./ellipse { Ellipse }
 import ./intersection { Finding }
@@ -36,7 +37,9 @@ pub fn through(x: F64, y: F64, angle: F64, charge: F64 = 100.0) -> Streak {
   }
 }
 
-pub fn find(seen: [Streak?]) -> Finding { find_direction(seen, default_selection) }
+pub fn find(seen: [Streak?], corrections: [Correction] = []) -> Finding {
+  find_direction(seen, default_selection, corrections)
+}
 
 // The finding is a direction from this many streaks, and is (x, y) to this many decimal places.
 pub fn is_at(finding: Finding, x: F64, y: F64, streak_count: Int, places: Int = 9) -> Bool {
