@@ -3,9 +3,8 @@
 
 part of direction
 
-// A streak that isn't trusted can be swapped for nothing, or for any other that isn't, and the
-// other way around. The event has the very same finding, unless no camera could have measured a
-// streak that was swapped in.
+// An event has the very same finding if a streak that isn't trusted is left out, added or swapped
+// for another. The one exception is a streak that no camera could have measured, which refuses it.
 pub proof fn untrusted_streak_has_no_part(
   given: [Streak?],
   swapped: [Streak?],
@@ -29,15 +28,6 @@ pub proof fn untrusted_streak_has_no_part(
       find_direction(swapped, selection, corrections) returns other and identical(other, finding)
     }
   }
-}
-
-spec fn saw_trusted_streak(seen: Streak?, selection: Selection) -> Bool {
-  // So the law above covers these two kinds, whatever else a selection comes to ask.
-  claim if seen is some(streak) and (streak.is_cut_off or not has_small_rival(streak, selection)) {
-    not result
-  }
-
-  seen is some(streak) and is_trusted(streak, selection)
 }
 
 // With an empty list, the axes and their pairs are just those of the streaks as they were given.
