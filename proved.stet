@@ -2,9 +2,9 @@
 // the calls that a pipeline makes, and is only here for its proofs.
 
 import ./showers
-import ./src/batch { image_of, is_readable }
+import ./src/batch { batch_has_bad_time, image_of, is_readable }
 import ./src/camera { Camera, is_edge_pixel }
-import ./src/cleaning { Thresholds, clean, has_good_times, are_valid_thresholds, should_survive }
+import ./src/cleaning { Thresholds, clean, are_valid_thresholds, should_survive }
 import ./src/correction { Correction, are_valid_corrections, turn_between }
 import ./src/direction { find_direction, is_usable_streak_pair, untrusted_streak_has_no_part }
 import ./src/intersection { Finding }
@@ -86,7 +86,7 @@ pub fn streak_of(exposure: Exposure, thresholds: Thresholds) -> Streak? {
     == (are_valid_thresholds(thresholds)
       and exposure.times.size == exposure.charges.size
       and is_readable(exposure.charges, exposure.camera)
-      and has_good_times(exposure.camera, thresholds.dim, exposure.charges, exposure.times))
+      and not batch_has_bad_time(exposure.camera, thresholds.dim, exposure.charges, exposure.times))
   claim if succeeds and not exposure.options.main_island_only {
     (result?.pixel_count else 0) == range_list(0, exposure.camera.pixels.size)
       .count(pixel => has_light(exposure, thresholds, pixel))

@@ -26,25 +26,6 @@ BadBatch is Shown {
   }
 }
 
-// Returns one image's part of a batch.
-pub spec fn image_of(batch: [F32], camera: Camera, image: Int) -> [F32] {
-  size = camera.pixels.size
-  if 0 <= image and (image + 1) * size <= batch.size {
-    batch[image * size..(image + 1) * size]
-  } else {
-    []
-  }
-}
-
-// The batch holds whole images, and every working pixel's charge is a number.
-pub spec fn is_readable(charges: [F32], camera: Camera) -> Bool {
-  charges.size % camera.pixels.size == 0 and every image in 0..charges.size / camera.pixels.size {
-    every pixel, charge in image_of(charges, camera, image) {
-      charge.is_finite() or camera.pixels[pixel].is_broken
-    }
-  }
-}
-
 // Returns how many images a batch has. A broken pixel may hold anything, since it's never used.
 pub fn count_images(camera: Camera, charges: [F32]) -> Size fails BadBatch {
   claim succeeds == is_readable(charges, camera)
@@ -86,4 +67,138 @@ simd fn are_all_finite(charges: [F32]) -> Bool {
   var any_bad: u32 = 0
   for charge in charges { any_bad |= u32(not charge.is_finite()) }
   any_bad == 0
+}
+
+// Up to here, floats are at most 1/16 ns apart. At 1e9, they're 64 ns apart.
+const max_time: F32 = 1_000_000.0
+
+// Refuses a batch for its first bad time. A pixel whose charge is below `dim` may hold any time,
+// and so may a broken one, since those times are never used.
+pub fn check_times(camera: Camera, dim: F32, charges: [F32], times: [F32]) fails BadBatch {
+  require times.size == charges.size
+  claim fails == batch_has_bad_time(camera, dim, charges, times)
+  claim succeeds or fails :bad_time(_)
+  claim if fails :bad_time(at) { is_first_bad_time(camera, dim, charges, times, at) }
+
+  size = camera.pixels.size
+  for image in 0..charges.size / size {
+    (start, end) = (image * size, (image + 1) * size)
+    if find_bad_time(camera, dim, charges[start..end], times[start..end]) is some(pixel) {
+      prove image_has_bad_time(
+        camera,
+        dim,
+        image_of(charges, camera, image),
+        image_of(times, camera, image),
+      )
+      fail :bad_time(Place { image, pixel })
+    }
+  }
+}
+
+fn find_bad_time(camera: Camera, dim: F32, charges: [F32], times: [F32]) -> Size? {
+  require charges.size == camera.pixels.size, times.size == camera.pixels.size
+  claim match result {
+    none => not image_has_bad_time(camera, dim, charges, times)
+    some(found) => pixel_has_bad_time(camera, dim, charges, times, found)
+      and every pixel in 0..found { not pixel_has_bad_time(camera, dim, charges, times, pixel) }
+  }
+
+  if not has_bad_time(camera, dim, charges, times) { return none }
+
+  for pixel, charge in charges {
+    if is_bad_time(camera.is_broken[pixel], dim, charge, times[pixel]) { return pixel }
+  }
+
+  none
+}
+
+// This has no early exit, so that it can test many pixels at once.
+simd fn has_bad_time(camera: Camera, dim: F32, charges: [F32], times: [F32]) -> Bool {
+  require charges.size == camera.is_broken.size, times.size == charges.size
+  claim result == image_has_bad_time(camera, dim, charges, times)
+
+  var any_bad: u32 = 0
+  for pixel, charge in charges {
+    any_bad |= u32(is_bad_time(camera.is_broken[pixel], dim, charge, times[pixel]))
+  }
+
+  any_bad != 0
+}
+
+inline fn is_bad_time(is_broken: Bool, dim: F32, charge: F32, time: F32) -> Bool {
+  not is_broken and charge >= dim and max_time < time.abs() < F32.infinity()
+}
+
+// Returns one image's part of a batch.
+pub spec fn image_of(batch: [F32], camera: Camera, image: Int) -> [F32] {
+  size = camera.pixels.size
+  if 0 <= image and (image + 1) * size <= batch.size {
+    batch[image * size..(image + 1) * size]
+  } else {
+    []
+  }
+}
+
+// The batch holds whole images, and every working pixel's charge is a number.
+pub spec fn is_readable(charges: [F32], camera: Camera) -> Bool {
+  charges.size % camera.pixels.size == 0 and every image in 0..charges.size / camera.pixels.size {
+    every pixel, charge in image_of(charges, camera, image) {
+      charge.is_finite() or camera.pixels[pixel].is_broken
+    }
+  }
+}
+
+pub spec fn batch_has_bad_time(camera: Camera, dim: F32, charges: [F32], times: [F32]) -> Bool {
+  any image in 0..charges.size / camera.pixels.size {
+    image_has_bad_time(
+      camera,
+      dim,
+      image_of(charges, camera, image),
+      image_of(times, camera, image),
+    )
+  }
+}
+
+spec fn image_has_bad_time(camera: Camera, dim: F32, charges: [F32], times: [F32]) -> Bool {
+  any pixel in 0..camera.pixels.size { pixel_has_bad_time(camera, dim, charges, times, pixel) }
+}
+
+// The pixel works and is dim or bright, and its time is finite but beyond the limit.
+spec fn pixel_has_bad_time(
+  camera: Camera,
+  dim: F32,
+  charges: [F32],
+  times: [F32],
+  pixel: Int,
+) -> Bool {
+  size = camera.pixels.size
+  if charges.size != size or times.size != size or not 0 <= pixel < size { return false }
+
+  not camera.pixels[pixel].is_broken
+    and charges[pixel] >= dim
+    and times[pixel].is_finite()
+    and not -1_000_000.0 <= times[pixel] <= 1_000_000.0
+}
+
+pub spec fn is_first_bad_time(
+  camera: Camera,
+  dim: F32,
+  charges: [F32],
+  times: [F32],
+  at: Place,
+) -> Bool {
+  (its_charges, its_times) =
+    (image_of(charges, camera, at.image), image_of(times, camera, at.image))
+  pixel_has_bad_time(camera, dim, its_charges, its_times, at.pixel)
+    and (every pixel in 0..at.pixel {
+      not pixel_has_bad_time(camera, dim, its_charges, its_times, pixel)
+    })
+    and every image in 0..at.image {
+      not image_has_bad_time(
+        camera,
+        dim,
+        image_of(charges, camera, image),
+        image_of(times, camera, image),
+      )
+    }
 }

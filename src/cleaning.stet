@@ -1,6 +1,8 @@
 // Separates a flash from the noise of the night sky.
 
-import ./batch { BadBatch, Place, count_images, image_of, is_readable }
+import ./batch {
+  BadBatch, batch_has_bad_time, check_times, count_images, image_of, is_first_bad_time, is_readable,
+}
 import ./camera { Camera, are_beside }
 
 // Each limit includes its own value, and has to be above 0.
@@ -16,14 +18,6 @@ pub data Thresholds {
 // The usual two levels for a camera like H.E.S.S.'s, in photoelectrons, and a delay in nanoseconds.
 export const default_thresholds = Thresholds { bright: 10.0, dim: 5.0, max_delay: 2.0 }
 
-// README.md gives these, and a pipeline that relies on them would change with them.
-pub proof fn default_thresholds_are_as_documented() {
-  claim default_thresholds == Thresholds { bright: 10.0, dim: 5.0, max_delay: 2.0 }
-}
-
-// Up to here, floats are at most 1/16 ns apart. At 1e9, they're 64 ns apart.
-const max_time: F32 = 1_000_000.0
-
 // Zeroes every charge in a batch, except those of working pixels that are bright, or that are dim
 // and beside a working bright pixel whose time is close. `times` is laid out as `charges` is, and a
 // time that isn't finite is close to no other. Count times from the trigger, since a finite one has
@@ -36,7 +30,8 @@ export fn clean(camera: Camera, thresholds: Thresholds, edit charges: [F32], tim
     and times.size == charges.size
     and is_readable(old charges, camera)
 
-  claim succeeds == (is_good_batch and has_good_times(camera, thresholds.dim, old charges, times))
+  claim succeeds
+    == (is_good_batch and not batch_has_bad_time(camera, thresholds.dim, old charges, times))
   claim if lacks_a_setting(thresholds) { fails :bad_thresholds }
 
   // A time is only blamed if nothing else is wrong.
@@ -63,7 +58,7 @@ export fn clean(camera: Camera, thresholds: Thresholds, edit charges: [F32], tim
 
   size = camera.pixels.size
   count = count_images(camera, charges)
-  if find_bad_time(camera, thresholds.dim, charges, times) is some(at) { fail :bad_time(at) }
+  check_times(camera, thresholds.dim, charges, times)
 
   for image in 0..count {
     (start, end) = (image * size, (image + 1) * size)
@@ -71,151 +66,8 @@ export fn clean(camera: Camera, thresholds: Thresholds, edit charges: [F32], tim
   }
 }
 
-pub spec fn are_valid_thresholds(thresholds: Thresholds) -> Bool {
-  Thresholds { bright, dim, max_delay } = thresholds
-  0.0 < dim <= bright < F32.infinity() and 0.0 < max_delay < F32.infinity()
-}
-
-// C and C++ fill a field that's left out with 0.
-spec fn lacks_a_setting(thresholds: Thresholds) -> Bool {
-  // This pattern names every field, so that a new one can't be overlooked.
-  Thresholds { bright, dim, max_delay } = thresholds
-  bright == 0.0 or dim == 0.0 or max_delay == 0.0
-}
-
-pub spec fn has_good_times(camera: Camera, dim: F32, charges: [F32], times: [F32]) -> Bool {
-  every image in 0..charges.size / camera.pixels.size {
-    is_well_timed(camera, dim, image_of(charges, camera, image), image_of(times, camera, image))
-  }
-}
-
-spec fn is_first_bad_time(
-  camera: Camera,
-  dim: F32,
-  charges: [F32],
-  times: [F32],
-  at: Place,
-) -> Bool {
-  (its_charges, its_times) =
-    (image_of(charges, camera, at.image), image_of(times, camera, at.image))
-  is_bad_time(camera, dim, its_charges, its_times, at.pixel)
-    and (every pixel in 0..at.pixel { not is_bad_time(camera, dim, its_charges, its_times, pixel) })
-    and every image in 0..at.image {
-      is_well_timed(camera, dim, image_of(charges, camera, image), image_of(times, camera, image))
-    }
-}
-
-spec fn is_well_timed(camera: Camera, dim: F32, charges: [F32], times: [F32]) -> Bool {
-  every pixel in 0..camera.pixels.size { not is_bad_time(camera, dim, charges, times, pixel) }
-}
-
-// The pixel works and is dim or bright, and its time is finite but beyond the limit.
-spec fn is_bad_time(camera: Camera, dim: F32, charges: [F32], times: [F32], pixel: Int) -> Bool {
-  size = camera.pixels.size
-  if charges.size != size or times.size != size or not 0 <= pixel < size { return false }
-
-  not camera.pixels[pixel].is_broken
-    and charges[pixel] >= dim
-    and times[pixel].is_finite()
-    and not -1_000_000.0 <= times[pixel] <= 1_000_000.0
-}
-
-// Each survivor has the very bits that it had before, and every other pixel is zero.
-spec fn is_cleaned(
-  camera: Camera,
-  thresholds: Thresholds,
-  before: [F32],
-  times: [F32],
-  after: [F32],
-) -> Bool {
-  size = camera.pixels.size
-  before.size == size and times.size == size and after.size == size and every pixel in 0..size {
-    survives = should_survive(camera, thresholds, before, times, pixel)
-    identical(after[pixel], if survives { before[pixel] } else { F32(0) })
-  }
-}
-
-// The pixel works, and is bright, or dim and beside a working bright pixel that's close in time.
-pub spec fn should_survive(
-  camera: Camera,
-  thresholds: Thresholds,
-  charges: [F32],
-  times: [F32],
-  pixel: Int,
-) -> Bool {
-  size = camera.pixels.size
-  if charges.size != size or times.size != size or not 0 <= pixel < size { return false }
-
-  is_supported = any other in 0..size {
-    are_beside(camera.pixels, camera.spacing, pixel, other)
-      and not camera.pixels[other].is_broken
-      and charges[other] >= thresholds.bright
-      and (times[pixel] - times[other]).abs() <= thresholds.max_delay
-  }
-
-  not camera.pixels[pixel].is_broken
-    and (charges[pixel] >= thresholds.bright or (charges[pixel] >= thresholds.dim and is_supported))
-}
-
 fn Thresholds.are_valid(self) -> Bool {
   0.0 < @dim <= @bright and @bright.is_finite() and @max_delay > 0.0 and @max_delay.is_finite()
-}
-
-fn find_bad_time(camera: Camera, dim: F32, charges: [F32], times: [F32]) -> Place? {
-  require times.size == charges.size
-  claim (result is none) == has_good_times(camera, dim, charges, times)
-  claim if result is some(at) { is_first_bad_time(camera, dim, charges, times, at) }
-
-  size = camera.pixels.size
-  for image in 0..charges.size / size {
-    (start, end) = (image * size, (image + 1) * size)
-    if find_mistimed_pixel(camera, dim, charges[start..end], times[start..end]) is some(pixel) {
-      prove not is_well_timed(
-        camera,
-        dim,
-        image_of(charges, camera, image),
-        image_of(times, camera, image),
-      )
-      return Place { image, pixel }
-    }
-  }
-
-  none
-}
-
-fn find_mistimed_pixel(camera: Camera, dim: F32, charges: [F32], times: [F32]) -> Size? {
-  require charges.size == camera.pixels.size, times.size == camera.pixels.size
-  claim match result {
-    none => is_well_timed(camera, dim, charges, times)
-    some(found) => is_bad_time(camera, dim, charges, times, found)
-      and every pixel in 0..found { not is_bad_time(camera, dim, charges, times, pixel) }
-  }
-
-  if not has_mistimed_pixel(camera, dim, charges, times) { return none }
-
-  for pixel, charge in charges {
-    if is_mistimed(camera.is_broken[pixel], dim, charge, times[pixel]) { return pixel }
-  }
-
-  none
-}
-
-// This has no early exit, so that it can test many pixels at once.
-simd fn has_mistimed_pixel(camera: Camera, dim: F32, charges: [F32], times: [F32]) -> Bool {
-  require charges.size == camera.is_broken.size, times.size == charges.size
-  claim result == not is_well_timed(camera, dim, charges, times)
-
-  var any_bad: u32 = 0
-  for pixel, charge in charges {
-    any_bad |= u32(is_mistimed(camera.is_broken[pixel], dim, charge, times[pixel]))
-  }
-
-  any_bad != 0
-}
-
-// A broken or fainter pixel may hold any time, since it's never used.
-inline fn is_mistimed(is_broken: Bool, dim: F32, charge: F32, time: F32) -> Bool {
-  not is_broken and charge >= dim and max_time < time.abs() < F32.infinity()
 }
 
 // Most runs of this many pixels hold only noise, and can be zeroed at once.
@@ -239,21 +91,6 @@ simd fn clean_image(camera: Camera, thresholds: Thresholds, edit charges: [F32],
 
       if not survives(camera, thresholds, charges, times, pixel) { charges[pixel] = 0.0 }
     }
-  }
-}
-
-// The pixels before `end` are cleaned, and the rest are as they were.
-spec fn is_cleaned_up_to(
-  end: Int,
-  camera: Camera,
-  thresholds: Thresholds,
-  before: [F32],
-  times: [F32],
-  after: [F32],
-) -> Bool {
-  after.size == before.size and every pixel in 0..before.size {
-    is_kept = pixel >= end or should_survive(camera, thresholds, before, times, pixel)
-    identical(after[pixel], if is_kept { before[pixel] } else { F32(0) })
   }
 }
 
@@ -283,4 +120,73 @@ inline fn survives(
       and not camera.pixels[other].is_broken
       and (times[pixel] - times[other]).abs() <= thresholds.max_delay
   )
+}
+
+pub spec fn are_valid_thresholds(thresholds: Thresholds) -> Bool {
+  Thresholds { bright, dim, max_delay } = thresholds
+  0.0 < dim <= bright < F32.infinity() and 0.0 < max_delay < F32.infinity()
+}
+
+// C and C++ fill a field that's left out with 0.
+spec fn lacks_a_setting(thresholds: Thresholds) -> Bool {
+  // This pattern names every field, so that a new one can't be overlooked.
+  Thresholds { bright, dim, max_delay } = thresholds
+  bright == 0.0 or dim == 0.0 or max_delay == 0.0
+}
+
+// The pixel works, and is bright, or dim and beside a working bright pixel that's close in time.
+pub spec fn should_survive(
+  camera: Camera,
+  thresholds: Thresholds,
+  charges: [F32],
+  times: [F32],
+  pixel: Int,
+) -> Bool {
+  size = camera.pixels.size
+  if charges.size != size or times.size != size or not 0 <= pixel < size { return false }
+
+  is_supported = any other in 0..size {
+    are_beside(camera.pixels, camera.spacing, pixel, other)
+      and not camera.pixels[other].is_broken
+      and charges[other] >= thresholds.bright
+      and (times[pixel] - times[other]).abs() <= thresholds.max_delay
+  }
+
+  not camera.pixels[pixel].is_broken
+    and (charges[pixel] >= thresholds.bright or (charges[pixel] >= thresholds.dim and is_supported))
+}
+
+// Each survivor has the very bits that it had before, and every other pixel is zero.
+spec fn is_cleaned(
+  camera: Camera,
+  thresholds: Thresholds,
+  before: [F32],
+  times: [F32],
+  after: [F32],
+) -> Bool {
+  size = camera.pixels.size
+  before.size == size and times.size == size and after.size == size and every pixel in 0..size {
+    survives = should_survive(camera, thresholds, before, times, pixel)
+    identical(after[pixel], if survives { before[pixel] } else { F32(0) })
+  }
+}
+
+// The pixels before `end` are cleaned, and the rest are as they were.
+spec fn is_cleaned_up_to(
+  end: Int,
+  camera: Camera,
+  thresholds: Thresholds,
+  before: [F32],
+  times: [F32],
+  after: [F32],
+) -> Bool {
+  after.size == before.size and every pixel in 0..before.size {
+    is_kept = pixel >= end or should_survive(camera, thresholds, before, times, pixel)
+    identical(after[pixel], if is_kept { before[pixel] } else { F32(0) })
+  }
+}
+
+// README.md gives these, and a pipeline that relies on them would change with them.
+pub proof fn default_thresholds_are_as_documented() {
+  claim default_thresholds == Thresholds { bright: 10.0, dim: 5.0, max_delay: 2.0 }
 }

@@ -1,4 +1,5 @@
 import random
+import ./batch { Place }
 import ./honeycomb { Cell, cell, cells, hexagon, paint, steps }
 
 // Cleans an image in which only the middle row has light, and returns that row's first pixels.
