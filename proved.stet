@@ -8,7 +8,7 @@ import ./src/cleaning { Thresholds, clean, are_valid_thresholds, should_survive 
 import ./src/correction { Correction, are_valid_corrections, turn_between }
 import ./src/direction { find_direction, is_usable_streak_pair, untrusted_streak_has_no_part }
 import ./src/intersection { Finding }
-import ./src/islands { has_tail, is_main, reaches_edge }
+import ./src/islands { has_tail, is_lit, is_main, reaches_edge }
 import ./src/selection { Selection, is_valid_selection }
 import ./src/streaks { MeasureOptions, Streak, is_valid_streak, measure }
 
@@ -61,9 +61,10 @@ spec fn has_whole_main_island(camera: Camera, charges: [F32]) -> Bool {
 // The image has light, and none of it is on the edge, going by the pixels' positions.
 spec fn is_clear_of_edge(exposure: Exposure, thresholds: Thresholds) -> Bool {
   camera = exposure.camera
-  (any pixel in 0..camera.pixels.size { has_light(exposure, thresholds, pixel) })
-    and not any pixel in 0..camera.pixels.size {
-      has_light(exposure, thresholds, pixel) and is_edge_pixel(camera.pixels, camera.spacing, pixel)
+  (any pixel in 0..camera.pixel_count() { has_light(exposure, thresholds, pixel) })
+    and not any pixel in 0..camera.pixel_count() {
+      has_light(exposure, thresholds, pixel)
+        and is_edge_pixel(camera.pixels(), camera.spacing, pixel)
     }
 }
 
@@ -88,7 +89,7 @@ pub fn streak_of(exposure: Exposure, thresholds: Thresholds) -> Streak? {
       and is_readable(exposure.charges, exposure.camera)
       and not batch_has_bad_time(exposure.camera, thresholds.dim, exposure.charges, exposure.times))
   claim if succeeds and not exposure.options.main_island_only {
-    (result?.pixel_count else 0) == range_list(0, exposure.camera.pixels.size)
+    (result?.pixel_count else 0) == range_list(0, exposure.camera.pixel_count())
       .count(pixel => has_light(exposure, thresholds, pixel))
   }
 
@@ -99,6 +100,11 @@ pub fn streak_of(exposure: Exposure, thresholds: Thresholds) -> Streak? {
   var charges = copy exposure.charges
   clean(exposure.camera, thresholds, edit charges, exposure.times)
   prove identical(image_of(charges, exposure.camera, exposure.image), cleaned(exposure, thresholds))
+  prove every pixel in 0..exposure.camera.pixel_count() {
+    is_lit(exposure.camera, image_of(charges, exposure.camera, exposure.image), pixel)
+      == has_light(exposure, thresholds, pixel)
+  }
+
   measure(exposure.camera, charges, exposure.options)[exposure.image]
 }
 

@@ -29,13 +29,12 @@ BadBatch is Shown {
 // Returns how many images a batch has. A broken pixel may hold anything, since it's never used.
 pub fn count_images(camera: Camera, charges: [F32]) -> Size fails BadBatch {
   claim succeeds == is_readable(charges, camera)
-  claim if succeeds { result * camera.pixels.size == charges.size }
+  claim if succeeds { result * camera.pixel_count() == charges.size }
   claim if fails :bad_charge(at) {
-    not image_of(charges, camera, at.image)[at.pixel].is_finite()
-      and not camera.pixels[at.pixel].is_broken
+    not image_of(charges, camera, at.image)[at.pixel].is_finite() and not camera.is_broken[at.pixel]
   }
 
-  size = camera.pixels.size
+  size = camera.pixel_count()
   if charges.size % size != 0 { fail :partial_image }
 
   count = charges.size / size
@@ -49,12 +48,12 @@ pub fn count_images(camera: Camera, charges: [F32]) -> Size fails BadBatch {
 }
 
 fn find_bad_charge(camera: Camera, charges: [F32]) -> Size? {
-  require charges.size == camera.pixels.size
+  require charges.size == camera.pixel_count()
 
   if are_all_finite(charges) { return none }
 
   for pixel, charge in charges {
-    if not charge.is_finite() and not camera.pixels[pixel].is_broken { return pixel }
+    if not charge.is_finite() and not camera.is_broken[pixel] { return pixel }
   }
 
   none
@@ -80,7 +79,7 @@ pub fn check_times(camera: Camera, dim: F32, charges: [F32], times: [F32]) fails
   claim succeeds or fails :bad_time(_)
   claim if fails :bad_time(at) { is_first_bad_time(camera, dim, charges, times, at) }
 
-  size = camera.pixels.size
+  size = camera.pixel_count()
   for image in 0..charges.size / size {
     (start, end) = (image * size, (image + 1) * size)
     if find_bad_time(camera, dim, charges[start..end], times[start..end]) is some(pixel) {
@@ -96,7 +95,7 @@ pub fn check_times(camera: Camera, dim: F32, charges: [F32], times: [F32]) fails
 }
 
 fn find_bad_time(camera: Camera, dim: F32, charges: [F32], times: [F32]) -> Size? {
-  require charges.size == camera.pixels.size, times.size == camera.pixels.size
+  require charges.size == camera.pixel_count(), times.size == camera.pixel_count()
   claim match result {
     none => not image_has_bad_time(camera, dim, charges, times)
     some(found) => pixel_has_bad_time(camera, dim, charges, times, found)
@@ -114,7 +113,7 @@ fn find_bad_time(camera: Camera, dim: F32, charges: [F32], times: [F32]) -> Size
 
 // This has no early exit, so that it can test many pixels at once.
 simd fn has_bad_time(camera: Camera, dim: F32, charges: [F32], times: [F32]) -> Bool {
-  require charges.size == camera.is_broken.size, times.size == charges.size
+  require charges.size == camera.pixel_count(), times.size == charges.size
   claim result == image_has_bad_time(camera, dim, charges, times)
 
   var any_bad: u32 = 0
@@ -131,7 +130,7 @@ inline fn is_bad_time(is_broken: Bool, dim: F32, charge: F32, time: F32) -> Bool
 
 // Returns one image's part of a batch.
 pub spec fn image_of(batch: [F32], camera: Camera, image: Int) -> [F32] {
-  size = camera.pixels.size
+  size = camera.pixel_count()
   if 0 <= image and (image + 1) * size <= batch.size {
     batch[image * size..(image + 1) * size]
   } else {
@@ -141,15 +140,16 @@ pub spec fn image_of(batch: [F32], camera: Camera, image: Int) -> [F32] {
 
 // The batch holds whole images, and every working pixel's charge is a number.
 pub spec fn is_readable(charges: [F32], camera: Camera) -> Bool {
-  charges.size % camera.pixels.size == 0 and every image in 0..charges.size / camera.pixels.size {
-    every pixel, charge in image_of(charges, camera, image) {
-      charge.is_finite() or camera.pixels[pixel].is_broken
+  charges.size % camera.pixel_count() == 0
+    and every image in 0..charges.size / camera.pixel_count() {
+      every pixel, charge in image_of(charges, camera, image) {
+        charge.is_finite() or camera.is_broken[pixel]
+      }
     }
-  }
 }
 
 pub spec fn batch_has_bad_time(camera: Camera, dim: F32, charges: [F32], times: [F32]) -> Bool {
-  any image in 0..charges.size / camera.pixels.size {
+  any image in 0..charges.size / camera.pixel_count() {
     image_has_bad_time(
       camera,
       dim,
@@ -160,7 +160,7 @@ pub spec fn batch_has_bad_time(camera: Camera, dim: F32, charges: [F32], times: 
 }
 
 spec fn image_has_bad_time(camera: Camera, dim: F32, charges: [F32], times: [F32]) -> Bool {
-  any pixel in 0..camera.pixels.size { pixel_has_bad_time(camera, dim, charges, times, pixel) }
+  any pixel in 0..camera.pixel_count() { pixel_has_bad_time(camera, dim, charges, times, pixel) }
 }
 
 // The pixel works and is dim or bright, and its time is finite but beyond the limit.
@@ -171,10 +171,10 @@ spec fn pixel_has_bad_time(
   times: [F32],
   pixel: Int,
 ) -> Bool {
-  size = camera.pixels.size
+  size = camera.pixel_count()
   if charges.size != size or times.size != size or not 0 <= pixel < size { return false }
 
-  not camera.pixels[pixel].is_broken
+  not camera.is_broken[pixel]
     and charges[pixel] >= dim
     and times[pixel].is_finite()
     and not -1_000_000.0 <= times[pixel] <= 1_000_000.0

@@ -35,29 +35,41 @@ const farthest_neighbor = 1.2
 const nearest_second_ring = 1.5
 const hexagon_sides = 6
 
+// Where a pixel is, without its flag.
+pub data Center { x: F64, y: F64 }
+
 // A camera never changes, so several threads may use it at once.
 pub type Camera {
-  pub readonly pixels: List<Pixel>,
+  pub readonly centers: List<Center>,
   pub readonly spacing: F64,
   pub readonly neighbors: List<List<Size>>,
   pub readonly is_on_edge: List<Bool>,
-  // A copy of each pixel's flag, so that a vector loop can read many at once.
+  // These are kept apart from the centers, so that a vector loop can read many at once.
   pub readonly is_broken: List<Bool>,
 }
-  claim @pixels.size > 0 and @neighbors.size == @pixels.size
-  claim @is_broken == @pixels.map(pixel => pixel.is_broken)
+  // Unlike a claim, this spares the loops over an image a test of each index.
+  where neighbors.size == centers.size
+    and is_on_edge.size == centers.size
+    and is_broken.size == centers.size
+  claim @centers.size > 0
   claim every around in @neighbors {
-    every other in around { other < @pixels.size }
+    every other in around { other < @centers.size }
   }
-  claim every pixel in 0..@pixels.size {
-    every other in 0..@pixels.size {
-      @neighbors[pixel].has(other) == are_beside(@pixels, @spacing, pixel, other)
+  claim every pixel in 0..@centers.size {
+    every other in 0..@centers.size {
+      @neighbors[pixel].has(other) == are_beside(@pixels(), @spacing, pixel, other)
     }
   }
   // No neighbor is listed twice, which would hide that another is missing.
   claim every around in @neighbors { is_rising(around) }
-  claim covers_the_edge(@pixels, @neighbors, @is_on_edge)
-  claim every pixel, is_on in @is_on_edge { is_on == is_edge_pixel(@pixels, @spacing, pixel) }
+  claim covers_the_edge(@pixels(), @neighbors, @is_on_edge)
+  claim every pixel, is_on in @is_on_edge { is_on == is_edge_pixel(@pixels(), @spacing, pixel) }
+
+// Returns the pixels that the camera was built from, for the claims about its geometry.
+pub spec fn Camera.pixels(self) -> [Pixel] {
+  range_list(0, min(@centers.size, @is_broken.size))
+    .map(at => Pixel { x: @centers[at].x, y: @centers[at].y, is_broken: @is_broken[at] })
+}
 
 // Two different pixels are beside each other if their centers are at most 1.2 spacings apart.
 // The distance has the same bits both ways, but the prover can't tell, and the proofs about islands
@@ -180,7 +192,7 @@ spec fn covers_the_edge(pixels: [Pixel], neighbors: [List<Size>], is_on_edge: [B
 export fn Camera.new(pixels: [Pixel], spacing: F64) -> Camera fails BadGeometry {
   claim succeeds == (is_honeycomb(pixels, spacing) and has_inside(pixels, spacing))
   claim if succeeds {
-    identical(result.pixels, pixels) and identical(result.spacing, spacing)
+    identical(result.pixels(), pixels) and identical(result.spacing, spacing)
   }
 
   if pixels.is_empty() { fail :no_pixels }
@@ -192,12 +204,13 @@ export fn Camera.new(pixels: [Pixel], spacing: F64) -> Camera fails BadGeometry 
   if not neighbors.any(around => around.size == hexagon_sides) { fail :no_inside }
 
   is_on_edge = find_edge(pixels, spacing, neighbors)
+  centers = pixels.map(pixel => Center { x: pixel.x, y: pixel.y })
   is_broken = pixels.map(pixel => pixel.is_broken)
-  Camera { pixels, spacing, neighbors, is_on_edge, is_broken }
+  Camera { centers, spacing, neighbors, is_on_edge, is_broken }
 }
 
 // Returns how many charges each of this camera's images has.
-export fn Camera.pixel_count(self) -> Size { @pixels.size }
+export fn Camera.pixel_count(self) -> Size { @centers.size }
 
 fn is_in_view(pixel: Pixel) -> Bool { pixel.x.abs() <= max_offset and pixel.y.abs() <= max_offset }
 

@@ -42,7 +42,7 @@ export fn clean(camera: Camera, thresholds: Thresholds, edit charges: [F32], tim
 
   claim if fails { identical(charges, old charges) }
   claim if succeeds {
-    every image in 0..charges.size / camera.pixels.size {
+    every image in 0..charges.size / camera.pixel_count() {
       is_cleaned(
         camera,
         thresholds,
@@ -56,7 +56,7 @@ export fn clean(camera: Camera, thresholds: Thresholds, edit charges: [F32], tim
   if not thresholds.are_valid() { fail :bad_thresholds }
   if times.size != charges.size { fail :sizes_differ }
 
-  size = camera.pixels.size
+  size = camera.pixel_count()
   count = count_images(camera, charges)
   check_times(camera, thresholds.dim, charges, times)
 
@@ -75,7 +75,7 @@ const run_size = 16
 
 // This needs no copy of the image. Only working bright pixels give support, and those never change.
 simd fn clean_image(camera: Camera, thresholds: Thresholds, edit charges: [F32], times: [F32]) {
-  require charges.size == camera.pixels.size, times.size == camera.pixels.size
+  require charges.size == camera.pixel_count(), times.size == camera.pixel_count()
   require thresholds.are_valid()
   claim is_cleaned(camera, thresholds, old charges, times, charges)
 
@@ -109,15 +109,17 @@ inline fn survives(
   times: [F32],
   pixel: Size,
 ) -> Bool {
-  require charges.size == camera.pixels.size, times.size == camera.pixels.size, pixel < charges.size
+  require charges.size == camera.pixel_count(),
+    times.size == camera.pixel_count(),
+    pixel < charges.size
 
   // Most pixels are noise, so that test comes first.
-  if not charges[pixel] >= thresholds.dim or camera.pixels[pixel].is_broken { return false }
+  if not charges[pixel] >= thresholds.dim or camera.is_broken[pixel] { return false }
   if charges[pixel] >= thresholds.bright { return true }
 
   camera.neighbors[pixel].any(
     other => charges[other] >= thresholds.bright
-      and not camera.pixels[other].is_broken
+      and not camera.is_broken[other]
       and (times[pixel] - times[other]).abs() <= thresholds.max_delay
   )
 }
@@ -142,17 +144,17 @@ pub spec fn should_survive(
   times: [F32],
   pixel: Int,
 ) -> Bool {
-  size = camera.pixels.size
+  size = camera.pixel_count()
   if charges.size != size or times.size != size or not 0 <= pixel < size { return false }
 
   is_supported = any other in 0..size {
-    are_beside(camera.pixels, camera.spacing, pixel, other)
-      and not camera.pixels[other].is_broken
+    are_beside(camera.pixels(), camera.spacing, pixel, other)
+      and not camera.is_broken[other]
       and charges[other] >= thresholds.bright
       and (times[pixel] - times[other]).abs() <= thresholds.max_delay
   }
 
-  not camera.pixels[pixel].is_broken
+  not camera.is_broken[pixel]
     and (charges[pixel] >= thresholds.bright or (charges[pixel] >= thresholds.dim and is_supported))
 }
 
@@ -164,7 +166,7 @@ spec fn is_cleaned(
   times: [F32],
   after: [F32],
 ) -> Bool {
-  size = camera.pixels.size
+  size = camera.pixel_count()
   before.size == size and times.size == size and after.size == size and every pixel in 0..size {
     survives = should_survive(camera, thresholds, before, times, pixel)
     identical(after[pixel], if survives { before[pixel] } else { F32(0) })

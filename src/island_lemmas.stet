@@ -20,7 +20,7 @@ proof fn walks_add_up(
   claim leads_to(camera, charges, a, c, first + second)
 
   if second > 0 {
-    prove every last in 0..camera.pixels.size {
+    prove every last in 0..camera.pixel_count() {
       if leads_to(camera, charges, b, last, second - 1) {
         leads_to(camera, charges, a, last, first + second - 1)
       }
@@ -48,7 +48,7 @@ proof fn joins_add_up(camera: Camera, charges: [F32], a: Int, b: Int, c: Int) {
 
 proof fn step_joins(camera: Camera, charges: [F32], a: Int, b: Int) {
   require is_passable(camera, charges, a), is_passable(camera, charges, b)
-  require a == b or are_beside(camera.pixels, camera.spacing, a, b)
+  require a == b or are_beside(camera.pixels(), camera.spacing, a, b)
   claim are_joined(camera, charges, a, b)
 
   prove leads_to(camera, charges, a, a, 0)
@@ -62,14 +62,14 @@ proof fn walk_reverses(camera: Camera, charges: [F32], a: Int, b: Int, steps: In
   claim are_joined(camera, charges, b, a)
 
   if steps > 0 {
-    prove every last in 0..camera.pixels.size {
+    prove every last in 0..camera.pixel_count() {
       if leads_to(camera, charges, a, last, steps - 1)
-          and are_beside(camera.pixels, camera.spacing, last, b) {
+          and are_beside(camera.pixels(), camera.spacing, last, b) {
         are_joined(camera, charges, b, a)
       }
     } by {
       // The way back starts by undoing the last step.
-      neighbors_are_mutual(camera.pixels, camera.spacing, last, b)
+      neighbors_are_mutual(camera.pixels(), camera.spacing, last, b)
       step_joins(camera, charges, b, last)
       walk_reverses(camera, charges, a, last, steps - 1)
       joins_add_up(camera, charges, b, last, a)
@@ -127,7 +127,7 @@ spec fn has_spread(
   index: Size,
 ) -> Bool {
   every other in 0..island_at.size {
-    if are_beside(camera.pixels, camera.spacing, pixel, other)
+    if are_beside(camera.pixels(), camera.spacing, pixel, other)
         and is_passable(camera, charges, other) {
       island_at[other] == index
     }

@@ -3,14 +3,14 @@
 part of islands
 
 pub spec fn is_lit(camera: Camera, charges: [F32], pixel: Int) -> Bool {
-  0 <= pixel < min(charges.size, camera.pixels.size)
+  0 <= pixel < min(charges.size, camera.pixel_count())
     and charges[pixel] > 0.0
-    and not camera.pixels[pixel].is_broken
+    and not camera.is_broken[pixel]
 }
 
 spec fn is_passable(camera: Camera, charges: [F32], pixel: Int) -> Bool {
-  0 <= pixel < min(charges.size, camera.pixels.size)
-    and (is_lit(camera, charges, pixel) or camera.pixels[pixel].is_broken)
+  0 <= pixel < min(charges.size, camera.pixel_count())
+    and (is_lit(camera, charges, pixel) or camera.is_broken[pixel])
 }
 
 // A path of this many steps between neighbors runs over pixels that are lit or broken.
@@ -22,9 +22,9 @@ spec fn leads_to(camera: Camera, charges: [F32], from: Int, to: Int, steps: Int)
 
   is_passable(camera, charges, to)
     and ((steps == 0 and from == to)
-      or (steps > 0 and any last in 0..camera.pixels.size {
+      or (steps > 0 and any last in 0..camera.pixel_count() {
         leads_to(camera, charges, from, last, steps - 1)
-          and are_beside(camera.pixels, camera.spacing, last, to)
+          and are_beside(camera.pixels(), camera.spacing, last, to)
       }))
 }
 
@@ -140,9 +140,9 @@ pub spec fn has_tail(camera: Camera, charges: [F32], main: Int) -> Bool {
 }
 
 spec fn share_neighbor(camera: Camera, a: Int, b: Int) -> Bool {
-  any between in 0..camera.pixels.size {
-    are_beside(camera.pixels, camera.spacing, a, between)
-      and are_beside(camera.pixels, camera.spacing, between, b)
+  any between in 0..camera.pixel_count() {
+    are_beside(camera.pixels(), camera.spacing, a, between)
+      and are_beside(camera.pixels(), camera.spacing, between, b)
   }
 }
 

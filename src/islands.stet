@@ -18,7 +18,7 @@ pub data MainIsland {
 
 // Returns none if the image is dark.
 pub fn find_main_island(camera: Camera, charges: [F32]) -> MainIsland? {
-  require charges.size == camera.pixels.size
+  require charges.size == camera.pixel_count()
   claim (result is not none) == any pixel in 0..charges.size { is_lit(camera, charges, pixel) }
   claim if result is some(found) {
     is_main(camera, charges, found.first_pixel)
@@ -74,7 +74,7 @@ pub fn find_main_island(camera: Camera, charges: [F32]) -> MainIsland? {
       }
     }
 
-    if not charge > 0.0 or camera.pixels[pixel].is_broken { continue }
+    if not charge > 0.0 or camera.is_broken[pixel] { continue }
 
     if island_at[pixel] is some(index) and index != main {
       stray_charge += charge
@@ -137,7 +137,7 @@ spec fn is_tallied(camera: Camera, charges: [F32], island: Island, end: Int) -> 
 }
 
 fn chart_islands(camera: Camera, charges: [F32]) -> Chart {
-  require charges.size == camera.pixels.size
+  require charges.size == camera.pixel_count()
   claim are_charted(camera, charges, result.islands, result.island_at)
   claim every pixel in 0..charges.size {
     if is_lit(camera, charges, pixel) { result.island_at[pixel] is not none }
@@ -158,7 +158,7 @@ fn chart_islands(camera: Camera, charges: [F32]) -> Chart {
     invariant islands.size
       == range_list(0, pixel).count(done => starts_island(camera, charges, done))
 
-    if not charge > 0.0 or camera.pixels[pixel].is_broken { continue }
+    if not charge > 0.0 or camera.is_broken[pixel] { continue }
 
     index = island_at[pixel] else islands.size
     if index == islands.size {
@@ -179,7 +179,7 @@ fn chart_islands(camera: Camera, charges: [F32]) -> Chart {
 
 // Marks all that's joined to `start`. Broken pixels are marked too, so none is visited twice.
 fn flood(camera: Camera, charges: [F32], start: Size, index: Size, edit island_at: [Size?]) {
-  require charges.size == camera.pixels.size, island_at.size == charges.size, start < charges.size
+  require charges.size == camera.pixel_count(), island_at.size == charges.size, start < charges.size
   proved require is_lit(camera, charges, start)
   proved require every pixel, found in island_at {
     found is none or (found != index and not are_joined(camera, charges, start, pixel))
@@ -223,7 +223,7 @@ fn flood(camera: Camera, charges: [F32], start: Size, index: Size, edit island_a
         if is_passable(camera, charges, done) { island_at[done] == index }
       }
 
-      if island_at[other] is none and (charges[other] > 0.0 or camera.pixels[other].is_broken) {
+      if island_at[other] is none and (charges[other] > 0.0 or camera.is_broken[other]) {
         proof step_joins(camera, charges, pixel, other)
         proof joins_add_up(camera, charges, start, pixel, other)
         island_at[other] = index
@@ -255,7 +255,7 @@ fn count_rival_pixels(islands: [Island], main: Size) -> Size {
 
 // The pixel shares a neighbor with one whose charge is above zero.
 fn is_near_light(camera: Camera, charges: [F32], pixel: Size) -> Bool {
-  require charges.size == camera.pixels.size, pixel < charges.size
+  require charges.size == camera.pixel_count(), pixel < charges.size
   claim result == any other in 0..charges.size {
     charges[other] > 0.0 and share_neighbor(camera, pixel, other)
   }

@@ -77,7 +77,7 @@ export fn measure(
 ) -> List<Streak?> fails BadBatch {
   claim succeeds == is_readable(charges, camera)
   claim if succeeds {
-    result.size * camera.pixels.size == charges.size and every image, streak in result {
+    result.size * camera.pixel_count() == charges.size and every image, streak in result {
       if options.main_island_only {
         describes_main_island(streak, camera, image_of(charges, camera, image))
       } else {
@@ -86,7 +86,7 @@ export fn measure(
     }
   }
 
-  size = camera.pixels.size
+  size = camera.pixel_count()
   var streaks = List<Streak?>(), spots = List<Spot>()
   for image in 0..count_images(camera, charges) {
     (start, end) = (image * size, (image + 1) * size)
@@ -164,7 +164,7 @@ proof fn descriptions_agree(
 // numbers come from all the lit pixels, and from no others.
 spec fn describes(streak: Streak?, camera: Camera, charges: [F32]) -> Bool {
   spots = lit_spots(camera, charges, charges.size)
-  charges.size == camera.pixels.size and match streak {
+  charges.size == camera.pixel_count() and match streak {
     none => not any pixel in 0..charges.size { is_lit(camera, charges, pixel) }
     some(found) => (any pixel in 0..charges.size { is_lit(camera, charges, pixel) })
       and found.pixel_count
@@ -181,7 +181,7 @@ spec fn describes(streak: Streak?, camera: Camera, charges: [F32]) -> Bool {
 }
 
 spec fn describes_main_island(streak: Streak?, camera: Camera, charges: [F32]) -> Bool {
-  charges.size == camera.pixels.size and match streak {
+  charges.size == camera.pixel_count() and match streak {
     none => not any pixel in 0..charges.size { is_lit(camera, charges, pixel) }
     some(found) => any main in 0..charges.size {
       islands.is_main(camera, charges, main) and is_streak_of_island(found, camera, charges, main)
@@ -210,12 +210,12 @@ spec fn lit_spots(camera: Camera, charges: [F32], end: Int) -> [Spot] {
   last = end - 1
   earlier = lit_spots(camera, charges, last)
   if not is_lit(camera, charges, last) { return earlier }
-  earlier + [Spot { x: camera.pixels[last].x, y: camera.pixels[last].y, charge: charges[last] }]
+  earlier + [Spot { x: camera.centers[last].x, y: camera.centers[last].y, charge: charges[last] }]
 }
 
 // `spots` is only scratch space, which a batch's images share.
 fn measure_image(camera: Camera, charges: [F32], edit spots: List<Spot>) -> Streak? {
-  require charges.size == camera.pixels.size
+  require charges.size == camera.pixel_count()
   claim describes(result, camera, charges)
 
   spots.clear()
@@ -224,8 +224,8 @@ fn measure_image(camera: Camera, charges: [F32], edit spots: List<Spot>) -> Stre
     invariant identical(spots, lit_spots(camera, charges, at))
     invariant spots.size == range_list(0, at).count(pixel => is_lit(camera, charges, pixel))
 
-    if charge > 0.0 and not camera.pixels[at].is_broken {
-      spots.push(Spot { x: camera.pixels[at].x, y: camera.pixels[at].y, charge })
+    if charge > 0.0 and not camera.is_broken[at] {
+      spots.push(Spot { x: camera.centers[at].x, y: camera.centers[at].y, charge })
       if camera.is_on_edge[at] { is_cut_off = true }
     }
   }
@@ -240,7 +240,7 @@ fn measure_image(camera: Camera, charges: [F32], edit spots: List<Spot>) -> Stre
 }
 
 fn measure_main_island(camera: Camera, charges: [F32], edit spots: List<Spot>) -> Streak? {
-  require charges.size == camera.pixels.size
+  require charges.size == camera.pixel_count()
   claim describes_main_island(result, camera, charges)
 
   main = try find_main_island(camera, charges)
