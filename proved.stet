@@ -3,12 +3,12 @@
 
 import ./showers
 import ./src/batch { batch_has_bad_time, image_of, is_readable }
-import ./src/camera { Camera, is_edge_pixel }
+import ./src/camera { Camera, is_edge_pixel, is_lit }
 import ./src/cleaning { Thresholds, clean, are_valid_thresholds, should_survive }
 import ./src/correction { Correction, are_valid_corrections, turn_between }
 import ./src/direction { find_direction, is_usable_streak_pair, untrusted_streak_has_no_part }
 import ./src/intersection { Finding }
-import ./src/islands { has_tail, is_lit, is_main, reaches_edge }
+import ./src/islands { has_tail, is_main, reaches_edge }
 import ./src/selection { Selection, is_valid_selection }
 import ./src/streaks { MeasureOptions, Streak, is_valid_streak, measure }
 

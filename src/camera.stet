@@ -212,6 +212,20 @@ export fn Camera.new(pixels: [Pixel], spacing: F64) -> Camera fails BadGeometry 
 // Returns how many charges each of this camera's images has.
 export fn Camera.pixel_count(self) -> Size { @centers.size }
 
+// A pixel is lit if it works and its charge is above zero.
+pub inline fn Camera.pixel_is_lit(self, charges: [F32], pixel: Size) -> Bool {
+  require charges.size == @pixel_count(), pixel < charges.size
+
+  charges[pixel] > 0.0 and not @is_broken[pixel]
+}
+
+// This says the same for the claims, so that they don't rely on the code that they check.
+pub spec fn is_lit(camera: Camera, charges: [F32], pixel: Int) -> Bool {
+  0 <= pixel < min(charges.size, camera.pixel_count())
+    and charges[pixel] > 0.0
+    and not camera.is_broken[pixel]
+}
+
 fn is_in_view(pixel: Pixel) -> Bool { pixel.x.abs() <= max_offset and pixel.y.abs() <= max_offset }
 
 fn find_neighbors(pixels: [Pixel], spacing: F64, pixel: Size) -> List<Size> fails BadGeometry {

@@ -2,12 +2,6 @@
 
 part of islands
 
-pub spec fn is_lit(camera: Camera, charges: [F32], pixel: Int) -> Bool {
-  0 <= pixel < min(charges.size, camera.pixel_count())
-    and charges[pixel] > 0.0
-    and not camera.is_broken[pixel]
-}
-
 spec fn is_passable(camera: Camera, charges: [F32], pixel: Int) -> Bool {
   0 <= pixel < min(charges.size, camera.pixel_count())
     and (is_lit(camera, charges, pixel) or camera.is_broken[pixel])

@@ -2,7 +2,7 @@
 
 part island_lemmas, island_rules
 
-import ./camera { Camera, are_beside, neighbors_are_mutual }
+import ./camera { Camera, are_beside, is_lit, neighbors_are_mutual }
 
 pub data MainIsland {
   // The claims name the island by this.
@@ -74,7 +74,7 @@ pub fn find_main_island(camera: Camera, charges: [F32]) -> MainIsland? {
       }
     }
 
-    if not charge > 0.0 or camera.is_broken[pixel] { continue }
+    if not camera.pixel_is_lit(charges, pixel) { continue }
 
     if island_at[pixel] is some(index) and index != main {
       stray_charge += charge
@@ -158,7 +158,7 @@ fn chart_islands(camera: Camera, charges: [F32]) -> Chart {
     invariant islands.size
       == range_list(0, pixel).count(done => starts_island(camera, charges, done))
 
-    if not charge > 0.0 or camera.is_broken[pixel] { continue }
+    if not camera.pixel_is_lit(charges, pixel) { continue }
 
     index = island_at[pixel] else islands.size
     if index == islands.size {

@@ -1,9 +1,9 @@
 // Measures the light that's left in each cleaned image.
 
 import ./batch { BadBatch, count_images, image_of, is_readable }
-import ./camera { Camera }
+import ./camera { Camera, is_lit }
 import ./ellipse { Ellipse, Spot, is_ellipse_of }
-import ./islands { find_main_island, is_lit, island_alone, island_size, reaches_edge }
+import ./islands { find_main_island, island_alone, island_size, reaches_edge }
 
 pub data MeasureOptions {
   // Measures only the island that has the most pixels in each image. That leaves out stray light
@@ -224,7 +224,7 @@ fn measure_image(camera: Camera, charges: [F32], edit spots: List<Spot>) -> Stre
     invariant identical(spots, lit_spots(camera, charges, at))
     invariant spots.size == range_list(0, at).count(pixel => is_lit(camera, charges, pixel))
 
-    if charge > 0.0 and not camera.is_broken[at] {
+    if camera.pixel_is_lit(charges, at) {
       spots.push(Spot { x: camera.centers[at].x, y: camera.centers[at].y, charge })
       if camera.is_on_edge[at] { is_cut_off = true }
     }
