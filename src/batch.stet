@@ -113,7 +113,7 @@ fn find_bad_time(camera: Camera, dim: F32, charges: [F32], times: [F32]) -> Size
 
 // This has no early exit, so that it can test many pixels at once.
 simd fn has_bad_time(camera: Camera, dim: F32, charges: [F32], times: [F32]) -> Bool {
-  require charges.size == camera.pixel_count(), times.size == charges.size
+  require charges.size == camera.is_broken.size, times.size == charges.size
   claim result == image_has_bad_time(camera, dim, charges, times)
 
   var any_bad: u32 = 0

@@ -47,11 +47,7 @@ pub type Camera {
   // These are kept apart from the centers, so that a vector loop can read many at once.
   pub readonly is_broken: List<Bool>,
 }
-  // Unlike a claim, this spares the loops over an image a test of each index.
-  where neighbors.size == centers.size
-    and is_on_edge.size == centers.size
-    and is_broken.size == centers.size
-  claim @centers.size > 0
+  claim @centers.size > 0 and @neighbors.size == @centers.size and @is_broken.size == @centers.size
   claim every around in @neighbors {
     every other in around { other < @centers.size }
   }

@@ -76,6 +76,7 @@ const run_size = 16
 // This needs no copy of the image. Only working bright pixels give support, and those never change.
 simd fn clean_image(camera: Camera, thresholds: Thresholds, edit charges: [F32], times: [F32]) {
   require charges.size == camera.pixel_count(), times.size == camera.pixel_count()
+  require charges.size == camera.is_broken.size  // This spares the loop a test of each index.
   require thresholds.are_valid()
   claim is_cleaned(camera, thresholds, old charges, times, charges)
 

@@ -1,6 +1,6 @@
 // Splits an image's light into islands, to tell a shower from stars and afterpulses.
 
-part island_lemmas, island_rules
+part chart_lemmas, island_lemmas, island_rules
 
 import ./camera { Camera, are_beside, is_lit, neighbors_are_mutual }
 
@@ -33,66 +33,116 @@ pub fn find_main_island(camera: Camera, charges: [F32]) -> MainIsland? {
       and found.rival_pixels <= island_size(camera, charges, found.first_pixel)
   }
 
-  Chart { islands, island_at } = chart_islands(camera, charges)
-  main = try choose_main(islands)
-  first_pixel = islands[main].first_pixel
-  prove every pixel in 0..charges.size {
-    if is_lit(camera, charges, pixel) and island_at[pixel] is some(index) {
-      islands[index].pixel_count == island_size(camera, charges, pixel)
-        and islands[index].is_on_edge == reaches_edge(camera, charges, pixel)
-        and starts_island(camera, charges, pixel) == (pixel == islands[index].first_pixel)
-    }
-  } by {
-    if island_at[pixel] is some(at) {
-      any_member_names_island(camera, charges, islands[at].first_pixel, pixel)
-    }
-  }
+  chart = chart_islands(camera, charges)
+  main = try choose_main(chart.islands)
+  first_pixel = chart.islands[main].first_pixel
+  (kept, strays) = split_light(camera, charges, chart, main)
 
+  proof chart_tells_of_each_lit_pixel(camera, charges, chart)
+  proof strays_show_any_tail(camera, charges, chart, first_pixel, strays)
   prove is_main(camera, charges, first_pixel)
 
-  var kept = List.filled(charges.size, F32(0)), stray_charge = 0.0, strays_on_edge = List<Size>()
+  MainIsland {
+    first_pixel,
+    has_tail_on_edge: has_tail_among(camera, chart, kept, strays),
+    charges: kept,
+    stray_islands: chart.islands.size - 1,
+    stray_charge: total_charge(charges, strays),
+    rival_pixels: count_rival_pixels(chart.islands, main),
+  }
+}
+
+// Returns the index of the first island that has the most pixels, and then the most charge.
+fn choose_main(islands: [Island]) -> Size? {
+  islands.find_max_by(island => (island.pixel_count, island.charge))
+}
+
+// Returns the image with everything but the main island zeroed, and the other islands' pixels.
+fn split_light(
+  camera: Camera,
+  charges: [F32],
+  chart: Chart,
+  main: Size,
+) -> (List<F32>, List<Size>) {
+  require charges.size == camera.pixel_count(), chart.island_at.size == charges.size
+  proved require is_chart_of(camera, charges, chart), main < chart.islands.size
+
+  spec first = chart.islands[main].first_pixel
+
+  claim identical(result.0, island_alone(camera, charges, first))
+  claim are_strays(camera, charges, first, result.1, charges.size)
+
+  var kept = List.filled(charges.size, F32(0)), strays = List<Size>()
   for pixel, charge in charges {
-    invariant identical(stray_charge, charge_outside(camera, charges, first_pixel, pixel))
+    invariant are_strays(camera, charges, first, strays, pixel)
     invariant every at in 0..charges.size {
-      identical(
-        kept[at],
-        if at < pixel and share_island(camera, charges, first_pixel, at) {
-          charges[at]
-        } else {
-          F32(0)
-        },
-      )
-    }
-
-    invariant every at in strays_on_edge {
-      is_stray(camera, charges, first_pixel, at) and reaches_edge(camera, charges, at)
-    }
-
-    invariant every at in 0..pixel {
-      if is_stray(camera, charges, first_pixel, at) and reaches_edge(camera, charges, at) {
-        strays_on_edge.has(at)
-      }
+      is_kept = at < pixel and share_island(camera, charges, first, at)
+      identical(kept[at], if is_kept { charges[at] } else { F32(0) })
     }
 
     if not camera.pixel_is_lit(charges, pixel) { continue }
-
-    if island_at[pixel] is some(index) and index != main {
-      stray_charge += charge
-      if islands[index].is_on_edge { strays_on_edge.push(pixel) }
-    } else {
-      kept[pixel] = charge
-    }
+    if chart.island_at[pixel] == main { kept[pixel] = charge } else { strays.push(pixel) }
   }
 
-  has_tail_on_edge = strays_on_edge.any(pixel => is_near_light(camera, kept, pixel))
-  MainIsland {
-    first_pixel,
-    charges: kept,
-    has_tail_on_edge,
-    stray_islands: islands.size - 1,
-    stray_charge,
-    rival_pixels: count_rival_pixels(islands, main),
+  (kept, strays)
+}
+
+fn total_charge(charges: [F32], pixels: [Size]) -> F64 {
+  proved require every pixel in pixels { pixel < charges.size }
+  claim identical(result, charge_of(charges, pixels))
+
+  var total = 0.0
+  for at, pixel in pixels {
+    invariant identical(total, charge_of(charges, pixels[..at]))
+
+    total += charges[pixel]
   }
+
+  total
+}
+
+// One of the stray pixels is near the light that's kept, and its island is on the edge.
+fn has_tail_among(camera: Camera, chart: Chart, kept: [F32], strays: [Size]) -> Bool {
+  require kept.size == camera.pixel_count(), chart.island_at.size == kept.size
+  proved require every pixel in strays { pixel < kept.size }
+  proved require every found in chart.island_at {
+    if found is some(index) { index < chart.islands.size }
+  }
+
+  claim result == shows_a_tail(camera, chart, kept, strays)
+
+  if not chart.islands.any(island => island.is_on_edge) { return false }
+
+  strays.any(
+    pixel => chart.island_at[pixel] is some(index)
+      and chart.islands[index].is_on_edge
+      and is_near_light(camera, kept, pixel)
+  )
+}
+
+// The pixel shares a neighbor with one whose charge is above zero.
+fn is_near_light(camera: Camera, charges: [F32], pixel: Size) -> Bool {
+  require charges.size == camera.pixel_count(), pixel < charges.size
+  claim result == any other in 0..charges.size {
+    charges[other] > 0.0 and share_neighbor(camera, pixel, other)
+  }
+
+  camera.neighbors[pixel].any(
+    between => camera.neighbors[between].any(other => charges[other] > 0.0)
+  )
+}
+
+fn count_rival_pixels(islands: [Island], main: Size) -> Size {
+  claim every index, island in islands { index == main or island.pixel_count <= result }
+  claim result == 0
+    or any index, island in islands { index != main and island.pixel_count == result }
+
+  var most: Size = 0
+  for index, island in islands {
+    if index != main { most = max(most, island.pixel_count) }
+  }
+
+  most
 }
 
 // An island's pixels are its lit ones. The broken pixels that join them add nothing.
@@ -110,43 +160,12 @@ data Chart {
   island_at: List<Size?>,
 }
 
-// Each island is listed once, and its index is on just the pixels that are joined to it.
-spec fn are_charted(camera: Camera, charges: [F32], islands: [Island], island_at: [Size?]) -> Bool {
-  island_at.size == charges.size
-    and (every found in island_at {
-      if found is some(index) { index < islands.size }
-    })
-    and every index, island in islands {
-      starts_island(camera, charges, island.first_pixel)
-        and island_at[island.first_pixel] == index
-        and (every earlier in 0..index { islands[earlier].first_pixel < island.first_pixel })
-        and every pixel in 0..charges.size {
-          (island_at[pixel] == index) == are_joined(camera, charges, island.first_pixel, pixel)
-        }
-    }
-}
-
-// The island's numbers come from its pixels before `end`.
-spec fn is_tallied(camera: Camera, charges: [F32], island: Island, end: Int) -> Bool {
-  Island { first_pixel: first, pixel_count, charge, is_on_edge } = island
-  pixel_count == range_list(0, end).count(pixel => share_island(camera, charges, first, pixel))
-    and identical(charge, island_charge(camera, charges, first, end))
-    and is_on_edge == any pixel in 0..end {
-      share_island(camera, charges, first, pixel) and camera.is_on_edge[pixel]
-    }
-}
-
 fn chart_islands(camera: Camera, charges: [F32]) -> Chart {
   require charges.size == camera.pixel_count()
-  claim are_charted(camera, charges, result.islands, result.island_at)
-  claim every pixel in 0..charges.size {
-    if is_lit(camera, charges, pixel) { result.island_at[pixel] is not none }
-  }
-
-  claim every island in result.islands { is_tallied(camera, charges, island, charges.size) }
-  claim result.islands.size == island_count(camera, charges)
+  claim is_chart_of(camera, charges, result)
 
   var islands = List<Island>(), island_at: List<Size?> = List.filled(charges.size, none)
+  var waiting = List<Size>()
   for pixel, charge in charges {
     invariant are_charted(camera, charges, islands, island_at)
     invariant every done in 0..pixel {
@@ -163,7 +182,7 @@ fn chart_islands(camera: Camera, charges: [F32]) -> Chart {
     index = island_at[pixel] else islands.size
     if index == islands.size {
       proof island_is_new(camera, charges, islands, island_at, pixel)
-      flood(camera, charges, pixel, index, edit island_at)
+      flood(camera, charges, pixel, index, edit island_at, edit waiting)
       islands.push(Island { first_pixel: pixel })
     }
 
@@ -178,8 +197,19 @@ fn chart_islands(camera: Camera, charges: [F32]) -> Chart {
 }
 
 // Marks all that's joined to `start`. Broken pixels are marked too, so none is visited twice.
-fn flood(camera: Camera, charges: [F32], start: Size, index: Size, edit island_at: [Size?]) {
+// `waiting` is only scratch space, which an image's floods share.
+fn flood(
+  camera: Camera,
+  charges: [F32],
+  start: Size,
+  index: Size,
+  edit island_at: [Size?],
+  edit waiting: List<Size>,
+) {
   require charges.size == camera.pixel_count(), island_at.size == charges.size, start < charges.size
+
+  // This spares the loop a test of each index.
+  require camera.is_broken.size == charges.size, camera.neighbors.size == charges.size
   proved require is_lit(camera, charges, start)
   proved require every pixel, found in island_at {
     found is none or (found != index and not are_joined(camera, charges, start, pixel))
@@ -197,7 +227,8 @@ fn flood(camera: Camera, charges: [F32], start: Size, index: Size, edit island_a
 
   proof step_joins(camera, charges, start, start)
   island_at[start] = index
-  var waiting: List<Size> = [start]
+  waiting.clear()
+  waiting.push(start)
   while waiting.pop() is some(pixel) {
     decreases island_at.count(found => found is none) + waiting.size
     invariant is_flooding(camera, charges, old island_at, island_at, start, index)
@@ -233,34 +264,4 @@ fn flood(camera: Camera, charges: [F32], start: Size, index: Size, edit island_a
   }
 
   proof flood_covers_joins(camera, charges, island_at, start, index)
-}
-
-// Returns the index of the first island that has the most pixels, and then the most charge.
-fn choose_main(islands: [Island]) -> Size? {
-  islands.find_max_by(island => (island.pixel_count, island.charge))
-}
-
-fn count_rival_pixels(islands: [Island], main: Size) -> Size {
-  claim every index, island in islands { index == main or island.pixel_count <= result }
-  claim result == 0
-    or any index, island in islands { index != main and island.pixel_count == result }
-
-  var most: Size = 0
-  for index, island in islands {
-    if index != main { most = max(most, island.pixel_count) }
-  }
-
-  most
-}
-
-// The pixel shares a neighbor with one whose charge is above zero.
-fn is_near_light(camera: Camera, charges: [F32], pixel: Size) -> Bool {
-  require charges.size == camera.pixel_count(), pixel < charges.size
-  claim result == any other in 0..charges.size {
-    charges[other] > 0.0 and share_neighbor(camera, pixel, other)
-  }
-
-  camera.neighbors[pixel].any(
-    between => camera.neighbors[between].any(other => charges[other] > 0.0)
-  )
 }
