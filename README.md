@@ -116,4 +116,4 @@ An image is *whole* if some pixels survive cleaning, and none of them is on the 
 - That corrections restore the accuracy. With simulated shifts of about 0.05 degrees and turns of up to 1, the 68% error is less than 10% above that of rigid telescopes, and over 40% above it without them.
 - That an image's time grows in proportion to the camera's pixels. It's timed on 331 and 10,981 pixels: all lit, a third lit and apart, and a third lit with the rest broken.
 - Which reason a refusal gives, beyond what's said above, and which pixel it names in a bad geometry.
-- The C++ wrapper, its defaults, its refusal of charges that overlap their times, and use from several threads. test/hosts.sh builds and runs hosts/cpp/tests.cpp and the pipeline.
+- The C++ wrapper, its defaults, its refusal of charges that overlap their times, and use from several threads. test/hosts.sh builds and runs the tests in hosts/cpp/tests/, and the pipeline.

@@ -4,14 +4,15 @@ set -eu
 
 stet build --lib c showers.stet -o dist/c
 
-compile() {
-  c++ -std=c++20 -O2 -Wall -Wextra -Werror -isystem dist/c "hosts/cpp/$1.cpp" \
-    dist/c/libshowers.a -pthread -o "dist/$1"
+# Compiles a program into dist/, and runs it.
+run() {
+  program="dist/$(basename "$1" .cpp)"
+  c++ -std=c++20 -O2 -Wall -Wextra -Werror -isystem dist/c "$1" \
+    dist/c/libshowers.a -pthread -o "$program"
+  "$program"
 }
 
-compile tests
-dist/tests
+for tests in hosts/cpp/tests/*.cpp; do run "$tests"; done
 
-compile pipeline
-dist/pipeline > dist/pipeline.txt
+run hosts/cpp/pipeline.cpp > dist/pipeline.txt
 grep -F 'Their mean is (0.5, -0.3), and the source is at (0.5, -0.3).' dist/pipeline.txt
