@@ -10,6 +10,37 @@
 using simulation::hexagon;
 using simulation::spacing;
 
+using Streaks = std::vector<showers::StreakOrNone>;
+using Findings = std::vector<showers::Finding>;
+
+// Every night has this source, and cameras with these pixels.
+constexpr simulation::Point source = {-0.4, 0.7};
+static const std::vector<showers::Pixel> pixels = hexagon(26);
+
+// Returns the distance from the source that 68% of a night's directions stay within. It also checks
+// that nearly all the events have a direction.
+static double usual_error(const Findings &findings) {
+  std::vector<double> errors;
+  for (const auto &finding : findings) {
+    if (finding.kind != showers_Finding_direction) continue;
+    errors.push_back(std::hypot(finding.direction.x - source.x, finding.direction.y - source.y));
+  }
+  EXPECT(errors.size() > 0.9 * findings.size());
+  std::ranges::sort(errors);
+  return errors[errors.size() * 68 / 100];
+}
+
+// Returns a finding for each event.
+static Findings find_directions(std::span<const Streaks> by_telescope) {
+  Findings findings;
+  for (size_t event = 0; event < by_telescope[0].size(); event++) {
+    Streaks seen;
+    for (const auto &streaks : by_telescope) seen.push_back(streaks[event]);
+    findings.push_back(showers::find_direction(seen));
+  }
+  return findings;
+}
+
 static bool are_same(const showers::StreakOrNone &a, const showers::StreakOrNone &b) {
   if (!a.is_some || !b.is_some) return a.is_some == b.is_some;
   auto fields = [](const showers::Streak &streak) {
@@ -20,34 +51,18 @@ static bool are_same(const showers::StreakOrNone &a, const showers::StreakOrNone
   return fields(a.value) == fields(b.value);
 }
 
-// Returns how far each direction is from the source. `streaks` has a list for each telescope.
-static std::vector<double> sorted_errors(std::span<const std::vector<showers::StreakOrNone>> streaks,
-                                         simulation::Point source) {
-  std::vector<double> errors;
-  for (size_t event = 0; event < streaks[0].size(); event++) {
-    std::vector<showers::StreakOrNone> seen;
-    for (const auto &of_telescope : streaks) seen.push_back(of_telescope[event]);
-    auto finding = showers::find_direction(seen);
-    if (finding.kind != showers_Finding_direction) continue;
-    errors.push_back(std::hypot(finding.direction.x - source.x, finding.direction.y - source.y));
-  }
-  std::ranges::sort(errors);
-  return errors;
-}
-
 // Each telescope's batch goes through the same camera on a thread of its own.
 static void finds_a_simulated_source_on_four_threads(showers::MeasureOptions options) {
   constexpr int events = 2000;
-  constexpr simulation::Point source = {-0.4, 0.7};
-  auto pixels = hexagon(26);
-  for (size_t at = 0; at < pixels.size(); at += 47) pixels[at].is_broken = true;
-  const showers::Camera camera(pixels, spacing);
-  auto batches = simulation::observe(pixels, source, events);
+  auto worn = pixels;
+  for (size_t at = 0; at < worn.size(); at += 47) worn[at].is_broken = true;
+  const showers::Camera camera(worn, spacing);
+  auto batches = simulation::observe(worn, source, events);
 
   auto one_by_one = batches;
   for (auto &batch : one_by_one) camera.clean(batch.charges, batch.times);
 
-  std::vector<std::vector<showers::StreakOrNone>> streaks(batches.size());
+  std::vector<Streaks> streaks(batches.size());
   std::vector<std::thread> threads;
   for (size_t at = 0; at < batches.size(); at++) {
     threads.emplace_back([&, at] {
@@ -61,21 +76,18 @@ static void finds_a_simulated_source_on_four_threads(showers::MeasureOptions opt
     EXPECT(std::ranges::equal(streaks[at], camera.measure(one_by_one[at].charges, options), are_same));
   }
 
-  // Nearly all the events have a direction, and most of those are within a pixel of the source.
-  auto errors = sorted_errors(streaks, source);
-  EXPECT(errors.size() > 0.9 * events);
-  EXPECT(errors[errors.size() * 68 / 100] < spacing);
+  // Most directions are within a pixel of the source.
+  auto findings = find_directions(streaks);
+  EXPECT(findings.size() == events && usual_error(findings) < spacing);
 }
 
 // Each image has a star of two pixels, and an afterpulse somewhere.
 static void finds_a_simulated_source_through_stray_light() {
   constexpr int events = 1000;
-  constexpr simulation::Point source = {-0.4, 0.7};
-  auto pixels = hexagon(26);
   const showers::Camera camera(pixels, spacing);
 
   std::mt19937 random(2);
-  std::vector<std::vector<showers::StreakOrNone>> dark_sky, whole_images, main_islands;
+  std::vector<Streaks> dark_sky, whole_images, main_islands;
   for (auto &batch : simulation::observe(pixels, source, events)) {
     auto dark = batch.charges;
     camera.clean(dark, batch.times);
@@ -91,20 +103,14 @@ static void finds_a_simulated_source_through_stray_light() {
     main_islands.push_back(camera.measure(batch.charges, {.main_island_only = true}));
   }
 
-  auto usual_error = [&](const auto &streaks) {
-    auto errors = sorted_errors(streaks, source);
-    EXPECT(errors.size() > 0.9 * events);
-    return errors[errors.size() * 68 / 100];
-  };
-  EXPECT(usual_error(whole_images) > 10 * usual_error(dark_sky));
-  EXPECT(usual_error(main_islands) < 1.05 * usual_error(dark_sky));
+  const double dark_error = usual_error(find_directions(dark_sky));
+  EXPECT(usual_error(find_directions(whole_images)) > 10 * dark_error);
+  EXPECT(usual_error(find_directions(main_islands)) < 1.05 * dark_error);
 }
 
 // For each event, each camera is shifted by about 0.05 degrees and turned by up to 1.
 static void finds_a_simulated_source_through_bent_telescopes() {
   constexpr int events = 2000;
-  constexpr simulation::Point source = {-0.4, 0.7};
-  const auto pixels = hexagon(26);
   const showers::Camera camera(pixels, spacing);
 
   std::mt19937 random(3);
@@ -116,15 +122,11 @@ static void finds_a_simulated_source_through_bent_telescopes() {
     camera.clean(batch.charges, batch.times);
     return camera.measure(batch.charges)[0];
   };
-  auto add_error = [&](std::vector<double> &errors, const showers::Finding &finding) {
-    if (finding.kind != showers_Finding_direction) return;
-    errors.push_back(std::hypot(finding.direction.x - source.x, finding.direction.y - source.y));
-  };
 
-  std::vector<double> rigid, uncorrected, corrected;
+  Findings rigid, uncorrected, corrected;
   for (int event = 0; event < events; event++) {
     const simulation::Point impact = {ground(random), ground(random)};
-    std::vector<showers::StreakOrNone> ideal, seen;
+    Streaks ideal, seen;
     std::vector<showers::Correction> bends;
     for (auto telescope : simulation::telescopes) {
       const simulation::Point from_telescope = {impact.x - telescope.x, impact.y - telescope.y};
@@ -132,16 +134,11 @@ static void finds_a_simulated_source_through_bent_telescopes() {
       ideal.push_back(see(from_telescope, {}));
       seen.push_back(see(from_telescope, bends.back()));
     }
-    add_error(rigid, showers::find_direction(ideal));
-    add_error(uncorrected, showers::find_direction(seen));
-    add_error(corrected, showers::find_direction(seen, showers_default_selection, bends));
+    rigid.push_back(showers::find_direction(ideal));
+    uncorrected.push_back(showers::find_direction(seen));
+    corrected.push_back(showers::find_direction(seen, showers_default_selection, bends));
   }
 
-  auto usual_error = [&](std::vector<double> errors) {
-    EXPECT(errors.size() > 0.9 * events);
-    std::ranges::sort(errors);
-    return errors[errors.size() * 68 / 100];
-  };
   EXPECT(usual_error(uncorrected) > 1.4 * usual_error(rigid));
   EXPECT(usual_error(corrected) < 1.1 * usual_error(rigid));
 }
