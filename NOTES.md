@@ -19,8 +19,6 @@ None.
 ## Other rules
 - A camera is refused unless it's a honeycomb: each pixel has one to six neighbors that are more than 0.8 and at most 1.2 spacings away, and no other pixel nearer than 1.5. At least one pixel has all six. Its x and y have to be within 90 degrees of the pointing, and its spacing above 0 and at most 90.
 - Broken pixels are listed with the rest. A pixel that's left out makes a hole, and the hole's rim counts as an edge.
-- A broken pixel or a dead module that's away from the edge cuts nothing off, and its missing light isn't estimated.
-- Times are subtracted as floats.
 - A batch's refusal gives the first of these that applies: bad thresholds, not one time for each charge, a partial image, a bad charge in any image, and a bad time. It counts images and pixels from 0.
 - Measuring doesn't check that a batch was cleaned.
 - The broken pixels that join an island aren't among its pixels.
@@ -29,6 +27,6 @@ None.
 - A rival is judged by rival_pixels / pixel_count <= max_rival, so that 63 of 90 passes 0.7, though 0.7 * 90 rounds to just under 63.
 - A pair of axes counts by the square of the sine of their corrected angle, times each streak's charge * (1 - width / length).
 - To tell whether two corrected axes are nearly parallel, their angle is taken as the given one plus the difference of their turns, so equal turns never lose a pair to rounding.
-- A direction is reported however far off it is. Its streak_count includes all that were trusted, even one that's nearly parallel to all the others.
+- A direction's streak_count includes all the streaks that were trusted, even one that's nearly parallel to all the others.
 - An event is refused if a streak has a number that no camera could have measured. A streak needs at least one pixel, an x and y within 180 degrees, 0 <= width <= length <= 180, an angle from -90 to 90, a charge from 1e-50 to 1e60, 0 or more stray islands, a stray charge from 0 to 1e60, and a rival from 0 to its pixel count.
 - An event's refusal gives the first of these that applies: a bad selection, the first bad streak, a list of corrections of the wrong length, and the first correction that's out of range, even if its telescope saw nothing.

@@ -97,6 +97,7 @@ The *selection* says which streaks and pairs are used. By default a streak needs
 
 ## Using it in a pipeline
 - **Bad input throws `showers::Refused`,** with a message that says what's wrong. One charge that isn't finite refuses its whole batch, unless that pixel is broken.
+- **Give each batch to its own camera.** One from another camera isn't refused if its size happens to fit, and cleaning then zeroes the wrong pixels.
 - **Count times from the event's trigger,** since large floats can't tell nanoseconds apart. A batch is refused if a working pixel with at least the dim charge has a finite time that isn't **from -1,000,000 to 1,000,000 ns.** Broken and fainter pixels may hold any time. A time that isn't finite is accepted, and is close to no other.
 - **Thresholds or a selection with a setting left out are refused.** C++ fills that setting with 0, so each has to be above 0. For the strictest `max_delay` or `max_rival`, give a tiny value, such as 1e-9.
 - **Several threads may use one camera at once.** `find_direction` is a function object, so `std::async(showers::find_direction, streaks, selection)` works, with or without corrections after those.
@@ -114,10 +115,19 @@ On one core, an event of four 1,027-pixel images takes about 15 microseconds, or
 - **An afterpulse or a star that's joined to a streak by broken pixels is part of it,** however many there are. A star turned one axis by 45 degrees that way.
 - **In a telescope that missed the shower, a star is the streak,** and is trusted if it passes the selection. A three-pixel star moved a direction by 0.3 degrees.
 
+### Broken pixels and the edge
+- **One broken pixel can give a round star an axis,** so that it's trusted in place of the shower.
+- **A dead module bends an axis, and nothing marks the streak.** Broken pixels away from the edge cut nothing off, and their missing light isn't estimated. Two of them turned one axis by 22 degrees.
+- **Light on the rim cuts nothing off unless it survives cleaning.** It may be too faint, too late or in a broken pixel.
+- **A tail isn't followed over two gaps,** so light that reaches the rim in pieces can look whole with `main_island_only`. If the last piece's only bright pixel is broken, it can look whole without the option too.
+
 ### Directions
-- **A pair is left out if its corrections make it nearly parallel.** An event that has no other pair then has no direction. Otherwise, corrections don't change which streaks and pairs are used.
+- **A direction can be far outside the field of view.** It's reported however far off the axes cross.
+- **One stray axis moves a direction, and nothing shows that the axes disagree.**
+- **A pair is left out if its corrections make it nearly parallel.** The direction can then jump, with no change in its `streak_count`, and an event that has no other pair has no direction. Apart from that, corrections don't change which streaks and pairs are used.
 
 ### Rounding
+- Times are subtracted as floats, so a delay of exactly `max_delay` can fall on either side of that limit. The floats 2.3 and 4.3 are just over 2 apart.
 - Rounding can put two axes that are exactly `min_angle` apart on either side of that limit.
 
 ## What's proved
@@ -181,9 +191,17 @@ An image is *whole* if some pixels survive cleaning, and none of them is on the 
 These aren't proved. `stet test --scripts` runs their tests, and its script test/hosts.sh builds and runs the C++ tests, the pipeline and the example above.
 - The formulas give the true center, spread, axis, correction and crossing, including the angles that decide what's parallel. They're compared with cases worked by hand, with other formulas on charges of up to 100,000 photoelectrons in a pixel, and with a simulated source, but not with real telescope data.
 - `measure` never returns a streak whose numbers are out of range, so a cut-off streak of its own never refuses an event, and a direction is finite. The prover can't follow `hypot`, `atan2` or `sin`. The tests try the largest and smallest charges, on the widest camera and on tiny ones. `find_direction` checks each streak's ranges on every call.
-- Broken pixels can't make a flash that reaches the rim look whole, provided that its bright pixels are in one piece. The proofs only speak of the pixels that survive, and light on the rim that's too faint or too late to survive cuts nothing off.
+- Broken pixels can't make a flash that reaches the rim look whole, provided that its bright pixels are in one piece. The proofs only speak of the pixels that survive.
 - The main island is usually the shower. With a two-pixel star and an afterpulse in each simulated image, the error that 68% of directions stay within is less than 5% above a dark sky's. Moonlight isn't simulated. The three ways above in which stray light goes unnoticed each have a test too.
 - Corrections restore the accuracy. With simulated shifts of about 0.05 degrees and turns of up to 1, the 68% error is less than 10% above that of rigid telescopes, and over 40% above it without them.
 - An image's time grows in proportion to the camera's pixels. It's timed on 331 and 10,981 pixels: all lit, a third lit and apart, and a third lit with the rest broken.
 - A refusal gives the right reason, beyond what's proved above. It names the first bad streak in an event, and the pixel that's at fault in a bad geometry.
 - The C++ wrapper passes calls on correctly, supplies the defaults, refuses charges that overlap their times, and works from several threads.
+
+## Where things are
+- src/camera.stet builds a camera, src/batch.stet checks a batch, and src/cleaning.stet cleans it.
+- src/streaks.stet measures an image, with src/islands.stet and src/ellipse.stet.
+- src/direction.stet finds a direction, with src/selection.stet, src/correction.stet and src/intersection.stet.
+- The files whose names end in `_rules`, `_laws` or `_lemmas` are only for the proofs. A `spec fn` may look like a copy of the code that it checks. Don't merge the two, since one slip would then change both.
+- hosts/cpp/ has the C++ wrapper, the simulation and their tests.
+- SPEC.md is the owner's brief, and NOTES.md has the rules that must always hold and the finer ones that this page leaves out.
