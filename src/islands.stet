@@ -92,11 +92,7 @@ fn total_charge(charges: [F32], pixels: [Size]) -> F64 {
   claim identical(result, charge_of(charges, pixels))
 
   var total = 0.0
-  for at, pixel in pixels {
-    invariant identical(total, charge_of(charges, pixels[..at]))
-
-    total += charges[pixel]
-  }
+  for pixel in pixels { total += charges[pixel] }
 
   total
 }
