@@ -40,6 +40,8 @@ pub fn count_images(camera: Camera, charges: [F32]) -> Size fails BadBatch {
   count = charges.size / size
   for image in 0..count {
     if find_bad_charge(camera, charges[image * size..(image + 1) * size]) is some(pixel) {
+      // Without this step, the proof needs a long search.
+      prove not image_of(charges, camera, image)[pixel].is_finite() and not camera.is_broken[pixel]
       fail :bad_charge(Place { image, pixel })
     }
   }

@@ -206,7 +206,11 @@ export fn Camera.new(pixels: [Pixel], spacing: F64) -> Camera fails BadGeometry 
 }
 
 // Returns how many charges each of this camera's images has.
-export fn Camera.pixel_count(self) -> Size { @centers.size }
+export fn Camera.pixel_count(self) -> Size {
+  claim result == @pixels().size
+
+  @centers.size
+}
 
 // A pixel is lit if it works and its charge is above zero.
 pub inline fn Camera.pixel_is_lit(self, charges: [F32], pixel: Size) -> Bool {

@@ -1,6 +1,5 @@
 import random
 import ./batch { Place }
-import ./camera { Pixel }
 import ./honeycomb { Cell, cell, cells, hexagon, paint, spacing, steps }
 
 fn streak_of(lit: [(Cell, F32)], broken: [Cell] = []) -> Streak {
